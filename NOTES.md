@@ -1,0 +1,19 @@
+# Notes
+
+## Open questions about the spec
+- **What is "truthful"?** A rival who hiccuped whenever his bid was really true would be peeking. So
+  Kumo hiccups when he believes his bid: he puts its chance at a half or better. He can be wrong.
+- **How long is a lean?** One rival "always" leans after a modest bid, yet a lean comes "once a
+  round". So a lean starts with one of your own bids, and is held until the round ends.
+- **What is a "modest bid"?** The leaner's own bid, when it raises by just one or opens at 12 or less.
+- **How does the game end?** When anyone's last towel is wet. Whoever has the most dry ones wins, and
+  a tie is shared. So there are always five in the ring.
+
+## Rules that must always hold
+1. The seal never lies: each slide follows from the real bowls, places and leans.
+2. After a challenge I'm shown every bowl, place and lean, just as they were.
+3. Rivals never peek: they know their own lunch and lean, and what everyone has seen.
+4. A rival's habit never fails and never changes, so I can learn it.
+5. Whoever was wrong about the bid loses one towel, and nobody else loses any.
+6. Bids only go up, nobody leans twice in a round, and a line that's refused costs me nothing.
+7. The wrestlers play well and stay courteous, whether they're winning or losing.
