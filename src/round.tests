@@ -1,0 +1,40 @@
+fn round_after(bids: [(Total, Bool)]) -> Round {
+  var round = Round([1, 5, 4, 3, 2])
+  for (amount, starts_lean) in bids { round.bid(amount, starts_lean) }
+  round
+}
+
+test "a lean fakes one bowl from its bid on, and not on the keel" {
+  plain = round_after([(8, false), (9, false), (10, false), (11, false), (12, false)])
+  leaned = round_after([(8, false), (9, true), (10, false), (11, false), (12, false)])
+  expect plain.bids.map(bid => bid.slide) == [6, 1, -4, -4, 1]
+  expect leaned.bids.map(bid => bid.slide) == [6, 0, -5, -4, 2]
+}
+
+test "a bid has to be a raise" {
+  var round = round_after([(10, false)])
+  expect round.bid(each(9, 10), true) fails :too_low(10)
+  expect round == round_after([(10, false)])
+}
+
+test "nobody leans twice" {
+  var round = round_after([(8, true), (9, false), (10, false), (11, false), (12, false)])
+  expect round.bid(13, true) fails :already_leaning
+  round.bid(13, false)
+  expect round.challenge().leans == [0, none, none, none, none]
+}
+
+test "the opener can't challenge" {
+  expect round_after([]).challenge() fails :nothing_to_challenge
+}
+
+test "an exact bid stands, and a lean doesn't feed it" {
+  expect round_after([(15, true)]).challenge().loser() == 1
+  expect round_after([(16, true)]).challenge().loser() == 0
+}
+
+test "only a challenge is left after the highest bid" {
+  expect round_after([]).view(0).lowest_bid() == 5
+  expect round_after([(24, false)]).view(1).lowest_bid() == 25
+  expect round_after([(25, false)]).view(1).lowest_bid() is none
+}
