@@ -1,0 +1,97 @@
+// Works out from one wrestler's view how much may have been eaten.
+import ./floe { Seat, ring_size }
+import ./round
+import ./view { Bowls, Lean, Total, View, max_bowls, max_total, min_bowls }
+
+pub type Lunch = [Bowls; ring_size]
+pub type Leans = [Lean; ring_size]
+
+// For each seat, the chance that he starts to lean with a bid. It's never 0 or 1, because no
+// story about the leans may be ruled out unless the seal rules it out.
+pub type LeanRates = [F64; ring_size]
+
+// A total that would make someone else's bid false counts for this much of one that wouldn't.
+const bluff_weight = 0.6
+
+// Returns every lunch that would have moved the seal as it moved, had these been the leans.
+pub fn lunches_that_fit(seen: View, leans: Leans) -> List<Lunch> {
+  var fitting = List<Lunch>()
+  for a in possible_bowls(seen, 0) {
+    for b in possible_bowls(seen, 1) {
+      for c in possible_bowls(seen, 2) {
+        for d in possible_bowls(seen, 3) {
+          for e in possible_bowls(seen, 4) {
+            if moves_the_seal_as_seen(seen, [a, b, c, d, e], leans) {
+              fitting.push([a, b, c, d, e])
+            }
+          }
+        }
+      }
+    }
+  }
+
+  fitting
+}
+
+const every_helping: List<Bowls> = List.filled_by(max_bowls - min_bowls + 1, at => min_bowls + at)
+
+fn possible_bowls(seen: View, seat: Seat) -> [Bowls] {
+  if seat == seen.seat { every_helping[seen.bowls - min_bowls..][..1] } else { every_helping }
+}
+
+fn moves_the_seal_as_seen(seen: View, lunch: Lunch, leans: Leans) -> Bool {
+  for turn, bid in seen.bids {
+    if floe.slide_after(turn, round.loads_at(turn, lunch, leans)) != bid.slide { return false }
+  }
+
+  true
+}
+
+// One guess at who began to lean when, and its chance before the seal is consulted.
+data Story { leans: Leans, chance: F64 }
+
+fn stories(seen: View, rates: LeanRates) -> List<Story> {
+  var first = Story { leans: [none; ring_size], chance: 1.0 }
+  first.leans[seen.seat] = seen.lean
+
+  var told: List<Story> = [first]
+  for turn in 0..seen.bids.size {
+    seat = floe.speaker(turn)
+    if seat == seen.seat { continue }
+
+    var branches = List<Story>()
+    for edit story in told {
+      if story.leans[seat] is not none { continue }
+      var branch = Story { leans: story.leans, chance: story.chance * rates[seat] }
+      branch.leans[seat] = turn
+      branches.push(branch)
+      story.chance *= 1.0 - rates[seat]
+    }
+
+    told.append(branches)
+  }
+
+  told
+}
+
+// How likely each total is, in proportion to the others.
+pub type Odds { weights: [F64; max_total + 1] }
+
+// Weighs every lunch and every set of leans that the seal allows, and gives the bids some credit.
+pub fn Odds.new(seen: View, rates: LeanRates) -> Odds {
+  var weights = [0.0; max_total + 1]
+  for story in stories(seen, rates) {
+    for lunch in lunches_that_fit(seen, story.leans) { weights[lunch.sum()] += story.chance }
+  }
+
+  for turn, bid in seen.bids {
+    if floe.speaker(turn) == seen.seat { continue }
+    for total in 0..bid.amount { weights[total] *= bluff_weight }
+  }
+
+  Odds { weights }
+}
+
+pub fn Odds.chance_of_at_least(self, amount: Total) -> F64 {
+  @weights[amount..].sum() / @weights.sum()
+}
