@@ -1,0 +1,82 @@
+// How a rival chooses his move. He's handed his own view, and never the round.
+import random { Rng }
+import ./reckoning { LeanRates, Odds }
+import ./stable { Gesture, Mind, Rival }
+import ./view { Total, View }
+
+// A bid, with what went with it. Only the amount and the gesture are seen at the time.
+pub data Raise { amount: Total, starts_lean: Bool, gesture: Gesture?, believes: Bool }
+
+pub type Move = raise(Raise) | challenge
+
+// A false bid only loses if it's challenged, which is about this likely.
+const chance_of_being_caught = 0.75
+
+// For each bid he draws one of these, and goes as high as he can while staying that sure. The
+// variety keeps his bids from spelling out his lunch, and the lowest makes for a bluff.
+const opening_nerves = [0.95, 0.9, 0.8, 0.7]
+const raising_nerves = [0.9, 0.8, 0.7, 0.6, 0.5, 0.35]
+
+// The habits, as a player would write them down.
+spec fn keeps_habits(rival: Rival, seen: View, raise: Raise) -> Bool {
+  is_modest = if seen.bids.last() is some(last) {
+    raise.amount == last.amount + 1
+  } else {
+    raise.amount <= 12
+  }
+
+  (if rival == :genzo and seen.lean is none { raise.starts_lean == is_modest } else { true })
+    and (raise.gesture == :hiccup) == (rival == :kumo and raise.believes)
+    and (raise.gesture == :belly_pat) == (rival == :botan and seen.bowls >= 4)
+    and (raise.gesture == :hum)
+      == (rival == :tetsu and (raise.starts_lean or seen.lean is not none))
+}
+
+pub fn choose(rival: Rival, seen: View, rates: LeanRates, edit whims: Rng) -> Move uses nothing {
+  // His move is always allowed.
+  claim if seen.bids.is_empty() { result is :raise(_) }
+  claim if result is :raise(raise) and seen.bids.last() is some(last) { raise.amount > last.amount }
+  claim if result is :raise(raise) and raise.starts_lean { seen.lean is none }
+  claim if result is :raise(raise) { keeps_habits(rival, seen, raise) }
+
+  odds = Odds(seen, rates)
+  lowest = seen.lowest_bid() else return :challenge
+  if seen.bids.last() is some(last) and is_challenge_safer(odds, last.amount, lowest) {
+    return :challenge
+  }
+
+  nerves = if seen.bids.is_empty() { opening_nerves[..] } else { raising_nerves[..] }
+  amount = highest_bid(odds, lowest, nerves[whims.below(nerves.size)])
+  believes = odds.chance_of_at_least(amount) >= 0.5
+  :raise(raise_by_habit(rival, seen, amount, believes, has_whim: whims.chance(0.5)))
+}
+
+fn is_challenge_safer(odds: Odds, last: Total, lowest: Total) -> Bool {
+  odds.chance_of_at_least(last) < chance_of_being_caught * (1.0 - odds.chance_of_at_least(lowest))
+}
+
+fn highest_bid(odds: Odds, lowest: Total, nerve: F64) -> Total {
+  claim result >= lowest
+
+  var amount: Total = lowest
+  while amount < view.max_total and odds.chance_of_at_least(amount + 1) >= nerve { amount += 1 }
+  amount
+}
+
+fn raise_by_habit(
+  rival: Rival,
+  seen: View,
+  amount: Total,
+  believes: Bool,
+  has_whim: Bool,
+) -> Raise {
+  mind = Mind {
+    bowls: seen.bowls,
+    is_modest: stable.is_modest(seen, amount),
+    believes,
+    is_leaning: seen.lean is not none,
+    has_whim,
+  }
+
+  Raise { amount, starts_lean: rival.starts_lean(mind), gesture: rival.gesture(mind), believes }
+}

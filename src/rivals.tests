@@ -1,0 +1,50 @@
+import ./reckoning { Lunch }
+import ./round { Round }
+
+// Bids these amounts with no leans, and asks the rival for the next speaker's move.
+fn move_after(rival: Rival, lunch: Lunch, amounts: [Total], seed: u8) -> Move {
+  var play = Round(lunch), whims = random.new(seed)
+  for amount in amounts { play.bid(amount, false) }
+  choose(rival, play.view(play.speaker()), [0.01; 5], edit whims)
+}
+
+test "a bid that his own lunch rules out is challenged" (rival: Rival, seed: u8) {
+  expect move_after(rival, [5, 1, 5, 5, 5], [22], seed) == :challenge
+}
+
+test "a bid that his own lunch makes certain is never challenged" (rival: Rival, seed: u8) {
+  expect move_after(rival, [1, 5, 1, 1, 1], [9], seed) is :raise(_)
+}
+
+test "he reads the seal: the same bids and the same lunch, but other tips" (
+  rival: Rival,
+  seed: u8,
+) {
+  expect move_after(rival, [1, 2, 1, 2, 3], [8, 9, 10, 13], seed) == :challenge
+  expect move_after(rival, [5, 4, 5, 4, 3], [8, 9, 10, 13], seed)
+    is :raise(Raise { amount: 21, .. })
+}
+
+test "Kumo hiccups when he believes his bid, and not when he's bluffing" {
+  var bluffs = 0
+  for seed in 0..60 {
+    :raise(raise) = move_after(:kumo, [3; 5], [12], u8(seed)) else panic("12 is likely")
+
+    // The floe is level and he had three bowls, so 15 is the middle of his odds.
+    expect (raise.gesture == :hiccup) == (raise.amount <= 15)
+    if raise.gesture is none { bluffs += 1 }
+  }
+
+  expect 0 < bluffs < 30
+}
+
+test "Genzo makes both kinds of bid, and leans after just the modest ones" {
+  var modest = 0
+  for seed in 0..60 {
+    :raise(raise) = move_after(:genzo, [3; 5], [12], u8(seed)) else panic("12 is likely")
+    expect raise.starts_lean == (raise.amount == 13)
+    if raise.amount == 13 { modest += 1 }
+  }
+
+  expect 10 < modest < 50
+}
