@@ -10,12 +10,13 @@ pub data Raise { amount: Total, starts_lean: Bool, gesture: Gesture?, believes: 
 pub type Move = raise(Raise) | challenge
 
 // A false bid only loses if it's challenged, which is about this likely.
-const chance_of_being_caught = 0.75
+const chance_of_being_caught = 0.85
 
 // For each bid he draws one of these, and goes as high as he can while staying that sure. The
-// variety keeps his bids from spelling out his lunch, and the lowest makes for a bluff.
-const opening_nerves = [0.95, 0.9, 0.8, 0.7]
-const raising_nerves = [0.9, 0.8, 0.7, 0.6, 0.5, 0.35]
+// variety keeps his bids from spelling out his lunch, and the lowest makes for a bluff. Bolder
+// numbers end a round before the seal has said much, and then it hardly pays to watch him.
+const opening_nerves = [0.999, 0.99, 0.97, 0.9]
+const raising_nerves = [0.99, 0.97, 0.93, 0.85, 0.7, 0.45]
 
 // The habits, as a player would write them down.
 spec fn keeps_habits(rival: Rival, seen: View, raise: Raise) -> Bool {

@@ -1,11 +1,11 @@
 import ./reckoning { Lunch }
 import ./round { Round }
 
-// Bids these amounts with no leans, and asks the rival for the next speaker's move.
+// Bids these amounts with no leans, and asks for the move of a rival who hardly expects any.
 fn move_after(rival: Rival, lunch: Lunch, amounts: [Total], seed: u8) -> Move {
   var play = Round(lunch), whims = random.new(seed)
   for amount in amounts { play.bid(amount, false) }
-  choose(rival, play.view(play.speaker()), [0.01; 5], edit whims)
+  choose(rival, play.view(play.speaker()), [0.0001; 5], edit whims)
 }
 
 test "a bid that his own lunch rules out is challenged" (rival: Rival, seed: u8) {

@@ -8,6 +8,26 @@ pub table Rival | title: Str {
   tetsu         | "Tetsu"
 }
 
+pub type Wrestler = you | rival(Rival)
+
+pub const everyone: [Wrestler; 5] = [
+  :you,
+  :rival(:genzo),
+  :rival(:kumo),
+  :rival(:botan),
+  :rival(:tetsu),
+]
+
+// Returns his position in `everyone`.
+pub fn Wrestler.index(self) -> Int {
+  claim 0 <= result < 5 and everyone[result] == self
+
+  match self {
+    :you => 0
+    :rival(rival) => 1 + Int(rival)
+  }
+}
+
 pub type Gesture = hiccup | belly_pat | hum
 
 // What's in a rival's mind as he bids. None of it is anyone else's secret.

@@ -1,0 +1,170 @@
+// A whole game: round after round, until someone has no dry towel left.
+import arrays
+import random { Rng }
+import ./floe { Seat, ring_size }
+import ./reckoning { LeanRates, Lunch }
+import ./rivals { Raise }
+import ./round { Reveal, Round }
+import ./stable { Gesture, Wrestler, everyone }
+import ./view { Bid, Total, View }
+
+pub const starting_towels = 4
+
+pub type Towels = Int where 0 <= it <= starting_towels
+
+// Who has each seat.
+pub type Order = [Wrestler; ring_size]
+
+// How a bid was made. The player's belief is unknown.
+pub data Manner { gesture: Gesture?, believed: Bool? }
+
+// A finished round, with a manner for each bid.
+pub data Record { order: Order, secrets: Reveal, manners: List<Manner> }
+
+pub fn Record.loser(self) -> Wrestler { @order[@secrets.loser()] }
+
+// A bid as everyone saw it.
+pub data Spoken { turn: Size, bid: Bid, gesture: Gesture? }
+
+pub type Event = spoke(Spoken) | challenged(Record)
+
+pub type Game {
+  towels: [Towels; ring_size],
+  pub readonly order: Order,
+  pub readonly past: List<Record>,
+  round: Round,
+  manners: List<Manner>,
+  // The rivals draw from their own generator, so that they never touch the one that deals.
+  deals: Rng,
+  whims: Rng,
+}
+
+pub fn Game.new(seed: Int) -> Game {
+  var deals = random.stream(seed, 0)
+
+  // A rival opens, so that the player sees a bid and a tip before having to make one.
+  order = shuffled_ring(everyone[deals.between(1, ring_size - 1)], edit deals)
+  round = Round(deal_lunch(edit deals))
+  Game {
+    towels: [starting_towels; ring_size],
+    order,
+    past: [],
+    round,
+    manners: [],
+    deals,
+    whims: random.stream(seed, 1),
+  }
+}
+
+fn deal_lunch(edit deals: Rng) -> Lunch {
+  var lunch: Lunch = [view.min_bowls; ring_size]
+  for edit bowls in lunch { bowls = deals.between(view.min_bowls, view.max_bowls) }
+  lunch
+}
+
+fn shuffled_ring(opener: Wrestler, edit deals: Rng) -> Order {
+  var order = everyone
+  order.swap(0, opener.index())
+  deals.shuffle(edit order[1..])
+  order
+}
+
+pub fn Game.towels_of(self, wrestler: Wrestler) -> Towels { @towels[wrestler.index()] }
+pub fn Game.is_over(self) -> Bool { @towels.has(0) }
+pub fn Game.speaker(self) -> Wrestler { @order[@round.speaker()] }
+
+// Returns whoever has the most dry towels.
+pub fn Game.driest(self) -> List<Wrestler> {
+  everyone.filter(wrestler => @towels.all(towels => towels <= @towels_of(wrestler)))
+}
+
+pub fn Game.your_view(self) -> View {
+  @round.view(@order.find(:you) else panic("everyone has a seat"))
+}
+
+// Makes the player's bid.
+pub fn Game.bid(edit self, amount: Total, starts_lean: Bool) -> Spoken {
+  require not @is_over() and @speaker() == :you
+  claim if fails { identical(self, old self) }
+  claim @towels == old @towels
+
+  @speak(amount, starts_lean, Manner { gesture: none, believed: none })
+}
+
+fn Game.speak(edit self, amount: Total, starts_lean: Bool, manner: Manner) -> Spoken {
+  turn = @round.bids.size
+  @round.bid(amount, starts_lean)
+  @manners.push(manner)
+  Spoken { turn, bid: @round.bids[turn], gesture: manner.gesture }
+}
+
+// Has the speaker challenge, sends the loser into the sea, and deals the next round for him to
+// open.
+pub fn Game.challenge(edit self) -> Record {
+  require not @is_over()
+  claim if fails { identical(self, old self) }
+  claim if succeeds {
+    result.order == old @order and result.secrets == (old @round).challenge()
+  }
+
+  claim if succeeds {
+    every wrestler: Wrestler {
+      @towels_of(wrestler)
+        == (old self).towels_of(wrestler) - if wrestler == result.loser() { 1 } else { 0 }
+    }
+  }
+
+  secrets = @round.challenge()
+  record = Record { order: @order, secrets, manners: replace(edit @manners, []) }
+  @towels[record.loser().index()] -= 1
+  @past.push(record)
+  @order = shuffled_ring(record.loser(), edit @deals)
+  @round = Round(deal_lunch(edit @deals))
+  record
+}
+
+// Has the speaker, who is a rival, make his move.
+pub fn Game.play_rival(edit self) -> Event {
+  require not @is_over()
+
+  // He's given the view from his own seat, and what past rounds have shown everyone.
+  claim before rivals.choose(rival, seen, rates, _) {
+    (old @order)[seen.seat] == :rival(rival)
+      and seen == (old @round).view(seen.seat)
+      and identical(rates, lean_rates(old @order, old @past))
+  }
+
+  claim if result is :spoke(_) { @towels == old @towels }
+
+  :rival(rival) = @speaker() else panic("it's the player's turn")
+  seen = @round.view(@round.speaker())
+  move = rivals.choose(rival, seen, lean_rates(@order, @past), edit @whims)
+  match move {
+    :raise(Raise { amount, starts_lean, gesture, believes }) =>
+      Event.spoke(@speak(amount, starts_lean, Manner { gesture, believed: believes }))
+    :challenge => Event.challenged(@challenge())
+  } catch _ {
+    panic("a rival's move is always allowed")
+  }
+}
+
+// Returns how often each seat's wrestler has leaned when he could. It counts from one lean in three
+// chances, so that a short record doesn't make anyone certain.
+fn lean_rates(order: Order, past: [Record]) -> LeanRates {
+  arrays.map(order, wrestler => {
+    var leans = 1, chances = 3
+    for record in past {
+      for turn in 0..record.secrets.bids.size {
+        seat = floe.speaker(turn)
+        if record.order[seat] != wrestler { continue }
+        chances += 1
+        if record.secrets.leans[seat] == turn {
+          leans += 1
+          break
+        }
+      }
+    }
+
+    F64(leans) / F64(chances)
+  })
+}

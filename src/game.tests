@@ -1,0 +1,135 @@
+import ./reckoning { Odds }
+import ./stable { Rival }
+
+// Ways to play the player's part.
+type Style = always_challenge | always_raise | ignore_the_seal | read_the_seal | read_the_habits
+
+fn Game.play_you(edit self, style: Style) {
+  seen = @your_view()
+  wants_to_raise = match style {
+    :always_challenge => seen.bids.is_empty()
+    :always_raise => true
+    :ignore_the_seal => (seen.lowest_bid() else 26) <= seen.bowls + 13
+    :read_the_seal => is_raise_safer(seen, Odds(seen, lean_rates(@order, @past)))
+    :read_the_habits => @habits_favor_a_raise()
+  }
+
+  if wants_to_raise and seen.lowest_bid() is some(lowest) {
+    _ = @bid(max(lowest, seen.bowls + 6), style == :always_raise and seen.lean is none)
+  } else {
+    _ = @challenge()
+  }
+}
+
+fn is_raise_safer(seen: View, odds: Odds) -> Bool {
+  last = seen.bids.last() else return true
+  lowest = seen.lowest_bid() else return false
+  odds.chance_of_at_least(last.amount) >= 0.75 * (1.0 - odds.chance_of_at_least(lowest))
+}
+
+// Plays as someone who has learned the habits would, from what can be seen.
+fn Game.habits_favor_a_raise(self) -> Bool {
+  seen = @your_view()
+  last = seen.bids.last() else return true
+  var leans: reckoning.Leans = [none; 5]
+  for turn, bid in seen.bids {
+    seat = turn % 5
+    is_modest = if turn == 0 {
+      bid.amount <= 12
+    } else {
+      bid.amount == seen.bids[turn - 1].amount + 1
+    }
+
+    shows_lean = @manners[turn].gesture == :hum or (@order[seat] == :rival(:genzo) and is_modest)
+    if shows_lean and leans[seat] is none { leans[seat] = turn }
+  }
+
+  var lunches = reckoning.lunches_that_fit(seen, leans)
+  if @order.find(:rival(:botan)) is some(seat) and @manners.get(seat) is some(manner) {
+    lunches.retain(lunch => (lunch[seat] >= 4) == (manner.gesture == :belly_pat))
+  }
+
+  wrong_to_challenge = lunches.count(lunch => lunch.sum() >= last.amount)
+  wrong_to_raise = lunches.count(lunch => lunch.sum() <= last.amount)
+  4 * wrong_to_challenge > 3 * wrong_to_raise
+}
+
+fn finished(seed: Int, style: Style) -> Game {
+  var game = Game(seed)
+  while not game.is_over() {
+    if game.speaker() == :you { game.play_you(style) } else { _ = game.play_rival() }
+  }
+
+  game
+}
+
+test "a game ends when someone runs out, and each lost round cost one towel" (
+  seed: u8,
+  style: Style,
+) {
+  game = finished(seed, style)
+  expect everyone.count(wrestler => game.towels_of(wrestler) == 0) == 1
+  for wrestler in everyone {
+    towels = game.towels_of(wrestler)
+    expect towels == 4 - game.past.count(record => record.loser() == wrestler)
+    expect game.driest().has(wrestler) == (towels == game.towels.max())
+  }
+
+  for number, record in game.past {
+    expect everyone.all(wrestler => record.order.has(wrestler))
+      and record.manners.size == record.secrets.bids.size
+    if number > 0 { expect record.order[0] == game.past[number - 1].loser() }
+  }
+}
+
+test "a rival's move is the same for any secrets that look the same to him" (
+  seed: u8,
+  lunch: Lunch,
+) {
+  // The first tip is the same if the keel's lunch changes, or two on one side swap theirs.
+  [a, b, c, d, e] = lunch
+  var one = Game(seed)
+  one.order = everyone
+  var other = copy one
+  one.round = Round(lunch)
+  other.round = Round([e, b, c, 6 - d, a])
+  expect one.bid(13, false) == other.bid(13, false)
+  match (one.play_rival(), other.play_rival()) {
+    (:spoke(first), :spoke(second)) => {
+      expect first.bid.amount == second.bid.amount and one.manners == other.manners
+      expect one.round.view(1).lean == other.round.view(1).lean
+    }
+    (first, second) => expect first is :challenged(_) and second is :challenged(_)
+  }
+}
+
+test "the rivals remember who leans" {
+  game = finished(1, :always_raise)
+  expect lean_rates(everyone, []) == [1.0 / 3.0; 5]
+  expect lean_rates(everyone, game.past)[0] > 0.6
+  expect lean_rates(everyone, finished(1, :ignore_the_seal).past)[0] < 0.2
+}
+
+// Returns the share of the rounds that the player loses in a hundred games. An even share is 0.2.
+fn share_of_losses(style: Style) -> F64 {
+  var rounds = 0, losses = 0
+  for seed in 0..100 {
+    past = finished(seed, style).past
+    rounds += past.size
+    losses += past.count(record => record.loser() == :you)
+  }
+
+  F64(losses) / F64(rounds)
+}
+
+test "the rivals beat anyone who ignores the seal" {
+  set_time_limit(120s)
+  expect share_of_losses(each(:always_challenge, :always_raise, :ignore_the_seal)) > 0.27
+}
+
+test "reading the seal draws level with the rivals, and learning their habits beats them" {
+  set_time_limit(120s)
+  by_seal = share_of_losses(:read_the_seal)
+  expect 0.18 < by_seal < 0.23
+  expect share_of_losses(:read_the_habits) < min(by_seal, 0.19)
+}
