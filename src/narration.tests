@@ -1,0 +1,50 @@
+import ./game { Manner }
+import ./round { Round }
+
+test "a tip says which way and how far, and draws it" {
+  expect tip(everyone, 0, 3) == [
+    "    The ring circles. The seal slides 3 feet east, toward Genzo and Kumo.",
+    "      Tetsu + you [..........|>>@.......] Genzo + Kumo   (keel: Botan)",
+  ]
+  expect tip(everyone, 1, -1) == [
+    "    The ring circles. The seal slides 1 foot west, toward you and Genzo.",
+    "      you + Genzo [.........@|..........] Kumo + Botan   (keel: Tetsu)",
+  ]
+  expect track(0) == "..........@.........."
+  expect track(-10) == "@<<<<<<<<<|.........."
+}
+
+test "a challenge shows every bowl, place and lean" {
+  var play = Round([1, 5, 4, 3, 2])
+  play.bid(12, false)
+  play.bid(13, true)
+  play.bid(16, false)
+  manners: List<Manner> = [
+    Manner { gesture: none, believed: none },
+    Manner { gesture: none, believed: true },
+    Manner { gesture: none, believed: false },
+  ]
+
+  expect challenge(Record { order: everyone, secrets: play.challenge(), manners }, 1).join("\n")
+    == """
+
+      Botan bows to Kumo. "I would love it to be 16. Shall we count?"
+
+      Out come the bowls: you 1 + Genzo 5 + Kumo 4 + Botan 3 + Tetsu 2 = 15.
+
+        Bid      | West                | Keel      | East                | Seal
+        you 12   | Tetsu 2   you 1     | Botan 3   | Genzo 5   Kumo 4    | 6 east
+        Genzo 13 | you 1     Genzo 5+1 | Tetsu 2   | Kumo 4    Botan 3   | level
+        Kumo 16  | Genzo 5+1 Kumo 4    | you 1     | Botan 3   Tetsu 2   | 5 west
+
+      Leaning (+1): Genzo from the bid of 13.
+      Bluffing, with apologies: Kumo at 16.
+
+      With 15 bowls eaten, the bid of 16 was too high.
+      Kumo skids off the edge and skips twice, like a stone. Pip, pip, SPLOSH!
+      He bows from the water. "I hope I didn't splash anyone." You all haul him back,
+      and he has one dry towel fewer.
+      """
+}
+
+expect listed(["a"]) == "a" and listed(["a", "b", "c"]) == "a, b and c"
