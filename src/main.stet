@@ -1,12 +1,34 @@
 import cli
+import io
+import ./narration { Lines }
+import ./session { Session }
 
 // Bluff against sumo wrestlers about how much lunch was eaten.
-data Options {}
+data Options {
+  seed: Int?,  // deal the same lunches each time
+}
 
-Options is cli.Cli
+Options is cli.Cli { seed as "--seed N" }
+
+fn print_all(lines: Lines) {
+  for line in lines { Console.print(line) }
+}
+
+fn play(seed: Int) {
+  var sitting = Session(seed), input = io.stdin()
+  print_all(sitting.greeting())
+  while not sitting.has_ended() {
+    print_all(match input.read_line() {
+      some(line) => sitting.answer(line.utf8_lossy())
+      none => sitting.leave()
+    })
+  }
+
+  Console.print("(To be served the same lunches again, use --seed {seed}.)")
+}
 
 fn main() -> u8 {
-  _ = cli.read<Options>("stew") catch e { return cli.report(e) }
-  Console.print("WHO ATE THE STEW")
+  options = cli.read<Options>("stew") catch e { return cli.report(e) }
+  play(options.seed else Random.below(1_000_000)) catch e { return io.report(2, "stew: {e}") }
   0
 }

@@ -2,5 +2,16 @@
 # Plays the built program, $PROGRAM. It runs in an empty folder.
 set -e
 
-"$PROGRAM" < /dev/null > out
-grep -q 'WHO ATE THE STEW' out
+for _ in $(seq 16); do printf '\nchallenge\n12 lean\nchallenge\n'; done > moves
+
+# A game reaches its end, and a seed repeats it.
+"$PROGRAM" --seed 7 < moves > first
+"$PROGRAM" --seed 7 < moves > second
+"$PROGRAM" --seed 8 < moves > other
+grep -q 'A fishing boat appears' first
+cmp first second
+if cmp -s first other; then exit 1; fi
+
+# A huge line, and one that isn't UTF-8, are just misunderstood.
+{ head -c 10000000 /dev/zero | tr '\0' x; printf '\n\377\376\nquit\n'; } | "$PROGRAM" > out
+test "$(grep -c '^Type a number' out)" = 2

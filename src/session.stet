@@ -1,0 +1,132 @@
+// The conversation with the player: a line comes in, and lines go out.
+import ./commands { Command }
+import ./game { Game, Record }
+import ./narration { Lines }
+import ./round
+import ./view
+
+const rules = """
+  Everyone ate from 1 to 5 bowls, and you know only your own. In turn, bid that
+  AT LEAST so many were eaten in all, higher each time, or challenge the last
+  bid. Whoever is wrong goes into the sea, and uses up a towel. When someone's
+  towels run out, the driest wrestler wins.
+
+  After each bid the ring circles one place, and the floe rocks on its keel. You
+  all weighed the same before lunch, so the sleeping seal slides toward the
+  heavier pair: one foot for each bowl of difference.
+
+  Once a round, anyone may secretly lean outward as he bids. For the rest of
+  that round he weighs one bowl more, though it doesn't count as eaten. Your
+  rivals read the seal well, and remember who leans. Each has a habit, too.
+
+    12             bid that at least 12 bowls were eaten
+    12 lean        bid, and secretly start to lean
+    challenge (c)  doubt the last bid
+    help, quit
+  """
+
+const welcome = """
+  WHO ATE THE STEW
+
+  Your sumo stable has drifted off on an ice floe, with one pot of stew and a
+  sleeping seal. The pot is now nearly empty. Everyone looks very innocent.
+
+  """
+
+// The game pauses before each round, so that what came before can be read.
+type Stage = before_round | your_turn | ended
+
+pub type Session { play: Game, stage: Stage = :before_round }
+
+pub fn Session.new(seed: Int) -> Session { Session { play: Game(seed) } }
+
+pub fn Session.has_ended(self) -> Bool { @stage == :ended }
+
+pub fn Session.greeting(self) -> Lines { ["{welcome}", "{rules}"] + @prompt() }
+
+pub fn Session.answer(edit self, line: Str) -> Lines {
+  require not @has_ended()
+
+  var lines = @obey(commands.parse(line)) catch problem {
+    match problem {
+      commands.Mistake(_) if @stage == :before_round and line.is_blank() => @start_round()
+      commands.Mistake(mistake) => ["{mistake.advice}"]
+      round.Refusal(refusal) => [advice(refusal)]
+    }
+  }
+
+  lines + @prompt()
+}
+
+fn advice(refusal: round.Refusal) -> Text {
+  match refusal {
+    :too_low(last) => "The bid is already {last}. Go higher, or challenge it."
+    :already_leaning => "You're already leaning, and will be until the round ends. Just bid."
+    :nothing_to_challenge => "Nobody has bid yet. It's your honor to open."
+  }
+}
+
+fn Session.obey(edit self, command: Command) -> Lines {
+  // A move that's refused costs nothing.
+  claim if fails { identical(self, old self) }
+
+  match command {
+    :help => ["", "{rules}"]
+    :quit => @leave()
+    :bid(_, _) | :challenge if @stage == :before_round => ["The round hasn't begun yet."]
+    :bid(amount, starts_lean) => {
+      spoken = @play.bid(amount, starts_lean)
+      lean_note: Lines = if starts_lean { ["", "You ease your weight outward."] } else { [] }
+      lean_note + narration.bid(@play, spoken) + @play_rivals()
+    }
+    :challenge => @finish_round(@play.challenge())
+  }
+}
+
+pub fn Session.leave(edit self) -> Lines {
+  @stage = :ended
+  ["", "You bow. Four wrestlers bow back, and the seal sleeps on."]
+}
+
+fn Session.start_round(edit self) -> Lines {
+  @stage = :your_turn
+  narration.round_opening(@play) + @play_rivals()
+}
+
+// Plays on until it's the player's turn or the round ends.
+fn Session.play_rivals(edit self) -> Lines {
+  var lines: Lines = []
+  while @play.speaker() != :you {
+    match @play.play_rival() {
+      :spoke(spoken) => lines += narration.bid(@play, spoken)
+      :challenged(record) => return lines + @finish_round(record)
+    }
+  }
+
+  lines
+}
+
+fn Session.finish_round(edit self, record: Record) -> Lines {
+  lines = narration.challenge(record, @play.past.size)
+  @stage = if @play.is_over() { :ended } else { :before_round }
+  if @play.is_over() { lines + narration.ending(@play) } else { lines }
+}
+
+fn Session.prompt(self) -> Lines {
+  match @stage {
+    :before_round => ["", "> Press Enter for round {@play.past.size + 1}."]
+    :your_turn => ["", turn_prompt(@play.your_view())]
+    :ended => []
+  }
+}
+
+fn turn_prompt(seen: view.View) -> Text {
+  choices = match (seen.bids.last(), seen.lowest_bid()) {
+    (none, _) => "Open with a bid from {view.min_total} to {view.max_total}"
+    (some(last), some(lowest)) => "Challenge {last.amount}, or bid {lowest} or more"
+    (some(last), none) => "All you can do is challenge {last.amount}"
+  }
+
+  leaning = if seen.lean is none { "" } else { ", and you're leaning" }
+  "> You ate {seen.bowls}{leaning}. {choices}."
+}
