@@ -1,12 +1,20 @@
 // Reads what the player types.
+import ./stable { Rival }
+import ./thinking { Suspicion }
 import ./view { Total }
 
-pub type Command = bid(amount: Total, starts_lean: Bool) | challenge | help | quit
+pub type Command =
+  | bid(amount: Total, starts_lean: Bool)
+  | challenge
+  | think(List<Suspicion>)
+  | help
+  | quit
 
 pub table Mistake  | advice: Str {
   unknown          | "Type a number to bid, \"challenge\", or \"help\"."
   impossible_total | "Everyone ate from 1 to 5 bowls, so a bid is from 5 to 25."
   lean_without_bid | "A lean goes with a bid: type the number and then \"lean\"."
+  unknown_rival    | "Your rivals are Genzo, Kumo, Botan and Tetsu."
 }
 
 pub fn parse(line: Str) -> Command {
@@ -14,6 +22,7 @@ pub fn parse(line: Str) -> Command {
   words = lowered.words().list()
   match words {
     ["challenge" | "c" | "doubt"] => :challenge
+    ["think" | "t", ..] => :think(words[1..].map(word => parse_suspicion(word)))
     ["help" | "h" | "?"] => :help
     ["quit" | "q" | "exit"] => :quit
     ["lean" | "l"] => fail Mistake.lean_without_bid
@@ -30,8 +39,16 @@ fn parse_bid(words: [Str]) -> Command {
   }
 }
 
+fn parse_suspicion(word: Str) -> Suspicion {
+  if is_number(word) { :bid(parse_total(word)) } else { :rival(parse_rival(word)) }
+}
+
+fn parse_rival(word: Str) -> Rival { Rival.from_name(word) else fail Mistake.unknown_rival }
+
+fn is_number(word: Str) -> Bool { word.bytes.all(byte => byte.is_digit()) }
+
 fn parse_total(word: Str) -> Total {
-  if not word.bytes.all(byte => byte.is_digit()) { fail Mistake.unknown }
+  if not is_number(word) { fail Mistake.unknown }
   number = word.to_int() else fail Mistake.impossible_total
   Total.of(number) else fail Mistake.impossible_total
 }
@@ -40,6 +57,9 @@ test "a bid can be written in several ways" {
   expect parse(each("12", " 12 ", "bid 12", "B 12")) == :bid(12, false)
   expect parse(each("12 lean", "LEAN 12", "bid 12 l")) == :bid(12, true)
 }
+
+expect parse("think Genzo 12") == :think([:rival(:genzo), :bid(12)])
+expect parse("think seal") fails :unknown_rival
 
 test "each mistake gets its own advice" {
   expect parse(each("4", "26", "99999999999999999999")) fails :impossible_total

@@ -3,6 +3,7 @@ import ./commands { Command }
 import ./game { Game, Record }
 import ./narration { Lines }
 import ./round
+import ./thinking
 import ./view
 
 const rules = """
@@ -22,6 +23,9 @@ const rules = """
     12             bid that at least 12 bowls were eaten
     12 lean        bid, and secretly start to lean
     challenge (c)  doubt the last bid
+    think (t)      work out the total from the seal, if no rival is leaning
+    think kumo 14  the same, if Kumo leaned from his first bid, and so did
+                   whoever bid 14
     help, quit
   """
 
@@ -52,6 +56,10 @@ pub fn Session.answer(edit self, line: Str) -> Lines {
       commands.Mistake(_) if @stage == :before_round and line.is_blank() => @start_round()
       commands.Mistake(mistake) => ["{mistake.advice}"]
       round.Refusal(refusal) => [advice(refusal)]
+      thinking.Groundless(:has_not_bid(rival)) => [
+        "{rival.title} hasn't bid, so he can't be leaning.",
+      ]
+      thinking.Groundless(:no_such_bid(amount)) => ["No rival has bid {amount} this round."]
     }
   }
 
@@ -73,12 +81,15 @@ fn Session.obey(edit self, command: Command) -> Lines {
   match command {
     :help => ["", "{rules}"]
     :quit => @leave()
-    :bid(_, _) | :challenge if @stage == :before_round => ["The round hasn't begun yet."]
+    :bid(_, _) | :challenge | :think(_) if @stage == :before_round => [
+      "The round hasn't begun yet.",
+    ]
     :bid(amount, starts_lean) => {
       spoken = @play.bid(amount, starts_lean)
       lean_note: Lines = if starts_lean { ["", "You ease your weight outward."] } else { [] }
       lean_note + narration.bid(@play, spoken) + @play_rivals()
     }
+    :think(suspicions) => thinking.think(@play.order, @play.your_view(), suspicions)
     :challenge => @finish_round(@play.challenge())
   }
 }
@@ -123,7 +134,7 @@ fn Session.prompt(self) -> Lines {
 fn turn_prompt(seen: view.View) -> Text {
   choices = match (seen.bids.last(), seen.lowest_bid()) {
     (none, _) => "Open with a bid from {view.min_total} to {view.max_total}"
-    (some(last), some(lowest)) => "Challenge {last.amount}, or bid {lowest} or more"
+    (some(last), some(lowest)) => "Bid {lowest} or more, challenge {last.amount}, or think"
     (some(last), none) => "All you can do is challenge {last.amount}"
   }
 

@@ -29,6 +29,7 @@ test "a refused line is explained, and changes nothing" {
     ("5 lean", "The bid is already"),
     ("26", "Everyone ate from 1 to 5"),
     ("lean", "A lean goes with a bid"),
+    ("think 25", "No rival has bid 25"),
     ("", "Type a number"),
     ("seconds, please", "Type a number"),
   )
@@ -51,6 +52,8 @@ table Typed | line: Str {
   lean      | "16 lean"
   top_bid   | "25"
   challenge | "c"
+  think     | "think"
+  suspect   | "think genzo tetsu"
   help      | "help"
 }
 

@@ -1,0 +1,92 @@
+// Does the seal's arithmetic for the player. Guessing who leans is still up to the player.
+import ./floe { ring_size }
+import ./game { Order }
+import ./narration { Lines }
+import ./reckoning { Leans, Lunch }
+import ./stable { Rival }
+import ./view { Total, View }
+
+// A rival who may have leaned: from his first bid, or from the bid of this amount.
+pub type Suspicion = rival(Rival) | bid(Total)
+
+pub type Groundless = has_not_bid(Rival) | no_such_bid(Total)
+
+pub fn think(order: Order, seen: View, suspicions: [Suspicion]) -> Lines {
+  leans = supposed_leans(order, seen, suspicions)
+  lunches = reckoning.lunches_that_fit(seen, leans)
+  findings = if lunches.is_empty() {
+    narration.wrapped("No lunch would move the seal like that, so you have the leans wrong.")
+  } else {
+    [helpings(order, lunches)] + totals(lunches)
+  }
+
+  [""] + narration.wrapped(supposition(order, seen, leans)) + findings
+}
+
+fn supposed_leans(order: Order, seen: View, suspicions: [Suspicion]) -> Leans {
+  var leans: Leans = [none; ring_size]
+  leans[seen.seat] = seen.lean
+  for suspicion in suspicions {
+    turn = suspected_turn(order, seen, suspicion)
+    edit lean = leans[floe.speaker(turn)]
+    lean = min(turn, lean else turn)
+  }
+
+  leans
+}
+
+fn suspected_turn(order: Order, seen: View, suspicion: Suspicion) -> Size {
+  match suspicion {
+    :rival(rival) => {
+      first_turn = order.find(:rival(rival)) else panic("everyone has a seat")
+      if first_turn >= seen.bids.size { fail Groundless.has_not_bid(rival) }
+      first_turn
+    }
+    :bid(amount) => {
+      turn =
+        seen.bids.find_where(bid => bid.amount == amount) else fail Groundless.no_such_bid(amount)
+      if floe.speaker(turn) == seen.seat { fail Groundless.no_such_bid(amount) }
+      turn
+    }
+  }
+}
+
+fn supposition(order: Order, seen: View, leans: Leans) -> Text {
+  var suspects = List<Text>()
+  for seat, lean in leans {
+    if seat != seen.seat and lean is some(turn) {
+      suspects.push(
+        "{narration.name(order[seat])} has leaned since bidding {seen.bids[turn].amount}"
+      )
+    }
+  }
+
+  if suspects.is_empty() { return "Suppose that no rival is leaning." }
+  "Suppose that {narration.listed(suspects)}."
+}
+
+fn helpings(order: Order, lunches: [Lunch]) -> Text {
+  require not lunches.is_empty()
+
+  var parts = List<Text>()
+  for seat, wrestler in order {
+    counts = lunches.map(lunch => lunch[seat]).sorted()
+    (least, most) = (counts[0], counts[counts.size - 1])
+    parts.push("{narration.name(wrestler)} {least}{if most > least { "-{most}" } else { "" }}")
+  }
+
+  "  Bowls: {parts.join(", ")}"
+}
+
+// Shows how many of the lunches come to each total.
+fn totals(lunches: [Lunch]) -> Lines {
+  var amounts = "  Total:", ways = "  Ways: "
+  for total in view.min_total..=view.max_total {
+    count = lunches.count(lunch => lunch.sum() == total)
+    if count == 0 { continue }
+    amounts.add("{total}".pad_start(4))
+    ways.add("{count}".pad_start(4))
+  }
+
+  [amounts, ways]
+}
