@@ -7,14 +7,16 @@ pub type Command =
   | bid(amount: Total, starts_lean: Bool)
   | challenge
   | think(List<Suspicion>)
+  | recall(Rival)
   | help
   | quit
 
-pub table Mistake  | advice: Str {
-  unknown          | "Type a number to bid, \"challenge\", or \"help\"."
-  impossible_total | "Everyone ate from 1 to 5 bowls, so a bid is from 5 to 25."
-  lean_without_bid | "A lean goes with a bid: type the number and then \"lean\"."
-  unknown_rival    | "Your rivals are Genzo, Kumo, Botan and Tetsu."
+pub table Mistake      | advice: Str {
+  unknown              | "Type a number to bid, \"challenge\", or \"help\"."
+  impossible_total     | "Everyone ate from 1 to 5 bowls, so a bid is from 5 to 25."
+  lean_without_bid     | "A lean goes with a bid: type the number and then \"lean\"."
+  recall_without_rival | "Name a rival, as in \"recall kumo\"."
+  unknown_rival        | "Your rivals are Genzo, Kumo, Botan and Tetsu."
 }
 
 pub fn parse(line: Str) -> Command {
@@ -23,6 +25,8 @@ pub fn parse(line: Str) -> Command {
   match words {
     ["challenge" | "c" | "doubt"] => :challenge
     ["think" | "t", ..] => :think(words[1..].map(word => parse_suspicion(word)))
+    ["recall" | "r", name] => :recall(parse_rival(name))
+    ["recall" | "r", ..] => fail Mistake.recall_without_rival
     ["help" | "h" | "?"] => :help
     ["quit" | "q" | "exit"] => :quit
     ["lean" | "l"] => fail Mistake.lean_without_bid
@@ -59,6 +63,8 @@ test "a bid can be written in several ways" {
 }
 
 expect parse("think Genzo 12") == :think([:rival(:genzo), :bid(12)])
+expect parse("recall KUMO") == :recall(:kumo)
+expect parse("recall") fails :recall_without_rival
 expect parse("think seal") fails :unknown_rival
 
 test "each mistake gets its own advice" {

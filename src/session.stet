@@ -2,6 +2,7 @@
 import ./commands { Command }
 import ./game { Game, Record }
 import ./narration { Lines }
+import ./recollection
 import ./round
 import ./thinking
 import ./view
@@ -26,6 +27,7 @@ const rules = """
     think (t)      work out the total from the seal, if no rival is leaning
     think kumo 14  the same, if Kumo leaned from his first bid, and so did
                    whoever bid 14
+    recall kumo    list how a rival bid in earlier rounds, to spot his habit
     help, quit
   """
 
@@ -80,6 +82,7 @@ fn Session.obey(edit self, command: Command) -> Lines {
 
   match command {
     :help => ["", "{rules}"]
+    :recall(rival) => recollection.recall(@play.past, rival)
     :quit => @leave()
     :bid(_, _) | :challenge | :think(_) if @stage == :before_round => [
       "The round hasn't begun yet.",

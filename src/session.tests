@@ -54,6 +54,7 @@ table Typed | line: Str {
   challenge | "c"
   think     | "think"
   suspect   | "think genzo tetsu"
+  recall    | "recall botan"
   help      | "help"
 }
 
