@@ -74,6 +74,13 @@ fn stories(seen: View, rates: LeanRates) -> List<Story> {
   told
 }
 
+// Returns every set of leans that could have moved the seal as it moved.
+pub fn leans_that_fit(seen: View) -> List<Leans> {
+  stories(seen, [0.5; ring_size])
+    .map(story => story.leans)
+    .filter(leans => not lunches_that_fit(seen, leans).is_empty())
+}
+
 // How likely each total is, in proportion to the others.
 pub type Odds { weights: [F64; max_total + 1] }
 

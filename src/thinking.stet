@@ -15,7 +15,8 @@ pub fn think(order: Order, seen: View, suspicions: [Suspicion]) -> Lines {
   leans = supposed_leans(order, seen, suspicions)
   lunches = reckoning.lunches_that_fit(seen, leans)
   findings = if lunches.is_empty() {
-    narration.wrapped("No lunch would move the seal like that, so you have the leans wrong.")
+    ["No lunch would move the seal like that. The simplest suspicions that fit:"]
+      + simplest_suspicions(order, seen)
   } else {
     [helpings(order, lunches)] + totals(lunches)
   }
@@ -51,15 +52,31 @@ fn suspected_turn(order: Order, seen: View, suspicion: Suspicion) -> Size {
   }
 }
 
-fn supposition(order: Order, seen: View, leans: Leans) -> Text {
-  var suspects = List<Text>()
+// Returns the turns on which the rivals began these leans, in order.
+fn rivals_turns(seen: View, leans: Leans) -> List<Size> {
+  var turns = List<Size>()
   for seat, lean in leans {
-    if seat != seen.seat and lean is some(turn) {
-      suspects.push(
-        "{narration.name(order[seat])} has leaned since bidding {seen.bids[turn].amount}"
-      )
-    }
+    if seat != seen.seat and lean is some(turn) { turns.push(turn) }
   }
+
+  turns.sorted()
+}
+
+// Offers a command for each way to explain the seal with as few leans as possible.
+fn simplest_suspicions(order: Order, seen: View) -> Lines {
+  fitting = reckoning.leans_that_fit(seen).map(leans => rivals_turns(seen, leans))
+  fewest = fitting.map(turns => turns.size).min() else panic("the real leans always fit")
+  fitting.filter(turns => turns.size == fewest).map(turns => {
+    command = (["think"] + turns.map(turn => "{seen.bids[turn].amount}")).join(" ")
+    names = turns.map(turn => "{narration.name(order[floe.speaker(turn)])}")
+    "  {command}  ({if names.is_empty() { "no rival" } else { narration.listed(names) }} leaning)"
+  })
+}
+
+fn supposition(order: Order, seen: View, leans: Leans) -> Text {
+  suspects = rivals_turns(seen, leans).map(turn => {
+    "{narration.name(order[floe.speaker(turn)])} has leaned since bidding {seen.bids[turn].amount}"
+  })
 
   if suspects.is_empty() { return "Suppose that no rival is leaning." }
   "Suppose that {narration.listed(suspects)}."

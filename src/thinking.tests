@@ -28,6 +28,14 @@ test "the right suspicion finds the truth, and the player's own lean is allowed 
   expect think(everyone, seen, [])[2].starts_with("No lunch would")
 }
 
+test "a wrong suspicion is answered with the simplest ones that fit" {
+  faked = seen_after([(8, true), (9, true), (10, false), (11, false), (12, false)])
+  expect think(everyone, faked, [])[3..] == ["  think 9  (Genzo leaning)"]
+
+  honest = seen_after([(8, false), (9, false), (10, false), (11, false), (12, false)])
+  expect think(everyone, honest, [:bid(9)])[3..] == ["  think  (no rival leaning)"]
+}
+
 test "only a rival's bid can be suspected" {
   seen = seen_after([(8, false), (9, false)])
   expect think(everyone, seen, [:rival(:kumo)]) fails :has_not_bid(:kumo)
