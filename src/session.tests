@@ -70,3 +70,98 @@ test "whatever is typed, the game can be finished, and its lines fit a terminal"
   lines += rest_of_game(sitting)
   for line in lines.join("\n").lines() { expect line.size <= 80 }
 }
+
+// The rest of this file checks the printed game against itself, as a suspicious player would. It
+// calls none of the game's code but the session.
+
+data Heard { who: Text, amount: Int, line: Text, report: Text, west: List<Text>, east: List<Text> }
+
+fn between(text: Str, start: Str, end: Str) -> Str {
+  (_, some(rest)) = text.cut_text(start) else panic("no {start} in {text}")
+  rest.cut_text(end).0
+}
+
+fn first_number(text: Str) -> Int {
+  numbers = text.split_in(ascii_set(" \".,?")).filter_map(word => word.to_int())
+  numbers[0]
+}
+
+fn heard_bids(lines: [Text]) -> List<Heard> {
+  var heard = List<Heard>()
+  for at, report in lines {
+    if not report.contains("The ring circles.") { continue }
+    (line, picture) = (lines[at - 1], lines[at + 1])
+    heard.push(Heard {
+      who: line.cut(':').0.replace("You", "you"),
+      amount: first_number(line),
+      line,
+      report,
+      west: picture.cut('[').0.split('+').map(name => "{name.trim()}"),
+      east: between(picture, "]", "(").split('+').map(name => "{name.trim()}"),
+    })
+  }
+
+  heard
+}
+
+// Checks one round's text, and returns who lost it.
+fn audit_round(text: Str) -> Text {
+  prose = text.replace("\n", " ")
+  bowls = Map.of(
+    between(prose, "Out come the bowls: ", " = ").split('+').list(),
+    helping => ("{helping.trim().cut(' ').0}", first_number(helping)),
+  )
+  expect bowls.get("you") == first_number(between(prose, "You secretly ate", "bowl"))
+
+  heard = heard_bids(text.lines().map(line => "{line}"))
+  bluffs = if prose.contains("apologies: ") { between(prose, "apologies: ", ".") } else { "" }
+  var loads = copy bowls
+  for turn, bid in heard {
+    was_leaning = loads.get(bid.who) != bowls.get(bid.who)
+    starts_lean = prose.contains("{bid.who} from the bid of {bid.amount}")
+    if starts_lean { loads.increment(bid.who) }
+
+    feet = bid.east.sum(name => loads.get(name) else panic("{name}"))
+      - bid.west.sum(name => loads.get(name) else panic("{name}"))
+    expect if feet == 0 {
+      bid.report.contains("level")
+    } else {
+      first_number(bid.report) == feet.abs()
+        and bid.report.contains(if feet > 0 { " east," } else { " west," })
+    }
+
+    is_modest = if turn == 0 { bid.amount <= 12 } else { bid.amount == heard[turn - 1].amount + 1 }
+    is_bluff = bluffs.contains("{bid.who} at {bid.amount}")
+    expect not (was_leaning and starts_lean)
+    if bid.who == "Genzo" and not was_leaning { expect starts_lean == is_modest }
+    expect bid.line.contains("hiccups") == (bid.who == "Kumo" and not is_bluff)
+    expect bid.line.contains("belly") == (bid.who == "Botan" and bowls.get("Botan") is some(4 | 5))
+    expect bid.line.contains("hums") == (bid.who == "Tetsu" and (was_leaning or starts_lean))
+  }
+
+  order = between(prose, "Speaking order: ", ".").split(',').map(name => "{name.trim()}")
+  last = heard[heard.size - 1]
+  loser = if bowls.values().sum() >= last.amount { order[heard.size % 5] } else { last.who }
+  expect prose.contains("You bow from the water") == (loser == "you")
+  loser
+}
+
+test "the seal, the habits and the towels agree with what's revealed" (seed: Int, leans: Bool) {
+  var sitting = Session(seed), lines: Lines = []
+  while not sitting.has_ended() {
+    seen = sitting.play.your_view()
+    lines += sitting.answer(match (sitting.stage, seen.lowest_bid()) {
+      (:your_turn, some(lowest)) if lowest < 17 =>
+        "{lowest}{if leans and seen.lean is none { " lean" } else { "" }}"
+      (:your_turn, _) => "challenge"
+      else => ""
+    })
+  }
+
+  transcript = lines.join("\n")
+  losers = transcript.split_text("--- Round").list()[1..].map(text => audit_round(text))
+  counts = ["you", "Genzo", "Kumo", "Botan", "Tetsu"].map(
+    name => "{name} {4 - losers.count(loser => loser == name)}"
+  )
+  expect lines.has("Dry towels: {counts.join(", ")}.")
+}
