@@ -38,6 +38,8 @@ pub type Game {
   deals: Rng,
   whims: Rng,
 }
+  // One towel gets wet in each round, and at no other time.
+  claim @towels[0] + @towels[1] + @towels[2] + @towels[3] + @towels[4] + @past.size == 20
 
 pub fn Game.new(seed: Int) -> Game {
   var deals = random.stream(seed, 0)

@@ -5,7 +5,7 @@ import ./session { Session }
 
 // Bluff against sumo wrestlers about how much lunch was eaten.
 data Options {
-  seed: Int?,  // deal the same lunches each time
+  seed: Int?,  // the same seed and moves give the same game
 }
 
 Options is cli.Cli { seed as "--seed N" }
@@ -24,7 +24,7 @@ fn play(seed: Int) {
     })
   }
 
-  Console.print("(To be served the same lunches again, use --seed {seed}.)")
+  Console.print("(To replay this game, use --seed {seed}.)")
 }
 
 fn main() -> u8 {

@@ -88,11 +88,13 @@ fn Session.obey(edit self, command: Command) -> Lines {
       "The round hasn't begun yet.",
     ]
     :bid(amount, starts_lean) => {
+      // allow(slow-guard): it looks at five towel counts.
       spoken = @play.bid(amount, starts_lean)
       lean_note: Lines = if starts_lean { ["", "You ease your weight outward."] } else { [] }
       lean_note + narration.bid(@play, spoken) + @play_rivals()
     }
     :think(suspicions) => thinking.think(@play.order, @play.your_view(), suspicions)
+    // allow(slow-guard): it looks at five towel counts.
     :challenge => @finish_round(@play.challenge())
   }
 }
@@ -111,6 +113,7 @@ fn Session.start_round(edit self) -> Lines {
 fn Session.play_rivals(edit self) -> Lines {
   var lines: Lines = []
   while @play.speaker() != :you {
+    // allow(slow-guard): it looks at five towel counts.
     match @play.play_rival() {
       :spoke(spoken) => lines += narration.bid(@play, spoken)
       :challenged(record) => return lines + @finish_round(record)
