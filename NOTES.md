@@ -17,3 +17,16 @@
 5. Whoever was wrong about the bid loses one towel, and nobody else loses any.
 6. Bids only go up, nobody leans twice in a round, and a line that's refused costs me nothing.
 7. The wrestlers play well and stay courteous, whether they're winning or losing.
+
+## Other rules that a player would notice
+- The habits: Genzo leans after a modest bid, and starts after no other. Kumo hiccups when he
+  believes his bid. Botan pats his belly as he bids if he ate 4 or 5 bowls. Tetsu hums as he bids
+  whenever he's leaning.
+- Tetsu starts to lean on half his chances. Kumo and Botan do on half their bluffs, with no sign.
+- Rivals don't read each other's gestures. They do give bids some credit, and remember who has
+  leaned in this game.
+- After a challenge, rivals also own up to the bids that they didn't believe.
+- A rival opens the first round, and the loser opens the next. The other seats are shuffled each
+  round, so a short round may end before your turn.
+- The wrestler on the keel doesn't tip the floe, even if he's leaning.
+- The game waits for Enter before each round. The end of the input is the same as `quit`.
