@@ -1,5 +1,4 @@
 // A whole game: round after round, until someone has no dry towel left.
-import arrays
 import random { Rng }
 import ./floe { Seat, ring_size }
 import ./reckoning { LeanRates, Lunch }
@@ -150,23 +149,27 @@ pub fn Game.play_rival(edit self) -> Event {
   }
 }
 
-// Returns how often each seat's wrestler has leaned when he could. It counts from one lean in three
-// chances, so that a short record doesn't make anyone certain.
 fn lean_rates(order: Order, past: [Record]) -> LeanRates {
-  arrays.map(order, wrestler => {
-    var leans = 1, chances = 3
-    for record in past {
-      for turn in 0..record.secrets.bids.size {
-        seat = floe.speaker(turn)
-        if record.order[seat] != wrestler { continue }
-        chances += 1
-        if record.secrets.leans[seat] == turn {
-          leans += 1
-          break
-        }
+  var rates = [0.0; ring_size]
+  for seat, wrestler in order { rates[seat] = lean_rate(wrestler, past) }
+  rates
+}
+
+// Returns how often a wrestler has leaned when he could. It counts from one lean in three chances,
+// so that a short record doesn't make anyone certain.
+fn lean_rate(wrestler: Wrestler, past: [Record]) -> F64 {
+  var leans = 1, chances = 3
+  for record in past {
+    for turn in 0..record.secrets.bids.size {
+      seat = floe.speaker(turn)
+      if record.order[seat] != wrestler { continue }
+      chances += 1
+      if record.secrets.leans[seat] == turn {
+        leans += 1
+        break
       }
     }
+  }
 
-    F64(leans) / F64(chances)
-  })
+  F64(leans) / F64(chances)
 }
