@@ -26,7 +26,13 @@ spec fn keeps_habits(rival: Rival, seen: View, raise: Raise) -> Bool {
     raise.amount <= 12
   }
 
-  (if rival == :genzo and seen.lean is none { raise.starts_lean == is_modest } else { true })
+  leans_in_character = match rival {
+    :genzo => raise.starts_lean == (is_modest and seen.lean is none)
+    :kumo | :botan => not (raise.starts_lean and raise.believes)
+    :tetsu => true
+  }
+
+  leans_in_character
     and (raise.gesture == :hiccup) == (rival == :kumo and raise.believes)
     and (raise.gesture == :belly_pat) == (rival == :botan and seen.bowls >= 4)
     and (raise.gesture == :hum)
@@ -39,6 +45,11 @@ pub fn choose(rival: Rival, seen: View, rates: LeanRates, edit whims: Rng) -> Mo
   claim if result is :raise(raise) and seen.bids.last() is some(last) { raise.amount > last.amount }
   claim if result is :raise(raise) and raise.starts_lean { seen.lean is none }
   claim if result is :raise(raise) { keeps_habits(rival, seen, raise) }
+
+  // He believes a bid just when his own odds give it a half or better.
+  claim if result is :raise(raise) {
+    raise.believes == (Odds(seen, rates).chance_of_at_least(raise.amount) >= 0.5)
+  }
 
   odds = Odds(seen, rates)
   lowest = seen.lowest_bid() else return :challenge

@@ -48,3 +48,26 @@ test "Genzo makes both kinds of bid, and leans after just the modest ones" {
 
   expect 10 < modest < 50
 }
+
+test "Tetsu leans on half his chances, and Kumo and Botan on half their bluffs" {
+  rival: Rival = each(:kumo, :botan, :tetsu)
+  var leans = 0
+  for seed in 0..256 {
+    :raise(raise) = move_after(rival, [3; 5], [16], u8(seed)) else panic("16 is likely enough")
+    expect not raise.believes
+    if raise.starts_lean { leans += 1 }
+  }
+
+  expect 0.42 < F64(leans) / 256.0 < 0.58
+}
+
+test "Tetsu leans as often when he believes his bid" {
+  var leans = 0
+  for seed in 0..256 {
+    :raise(raise) = move_after(:tetsu, [3; 5], [], u8(seed)) else panic("he has to open")
+    expect raise.believes
+    if raise.starts_lean { leans += 1 }
+  }
+
+  expect 0.42 < F64(leans) / 256.0 < 0.58
+}
