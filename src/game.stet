@@ -39,6 +39,9 @@ pub type Game {
 }
   // One towel gets wet in each round, and at no other time.
   claim @towels[0] + @towels[1] + @towels[2] + @towels[3] + @towels[4] + @past.size == 20
+  // Everyone has a seat, and each bid has its manner.
+  claim every wrestler: Wrestler { @order.has(wrestler) }
+  claim @manners.size == @round.bids.size
 
 pub fn Game.new(seed: Int) -> Game {
   var deals = random.stream(seed, 0)
@@ -64,6 +67,9 @@ fn deal_lunch(edit deals: Rng) -> Lunch {
 }
 
 fn shuffled_ring(opener: Wrestler, edit deals: Rng) -> Order {
+  claim result[0] == opener
+  claim every wrestler: Wrestler { result.has(wrestler) }
+
   var order = everyone
   order.swap(0, opener.index())
   deals.shuffle(edit order[1..])
@@ -80,7 +86,34 @@ pub fn Game.driest(self) -> List<Wrestler> {
 }
 
 pub fn Game.your_view(self) -> View {
+  claim @order[result.seat] == :you and result == @round.view(result.seat)
+
   @round.view(@order.find(:you) else panic("everyone has a seat"))
+}
+
+// True if the only change is that the speaker made this bid, and `spoken` is what everyone saw.
+spec fn Game.is_after_bid(
+  self,
+  earlier: Game,
+  amount: Total,
+  starts_lean: Bool,
+  manner: Manner,
+  spoken: Spoken,
+) -> Bool {
+  turn = earlier.round.bids.size
+  spoken.turn == turn
+    and spoken.bid.amount == amount
+    and spoken.gesture == manner.gesture
+    and @round.bids == earlier.round.bids + [spoken.bid]
+    and @manners == earlier.manners + [manner]
+    and every seat in 0..5 {
+      @round.view(seat).bowls == earlier.round.view(seat).bowls
+        and @round.view(seat).lean
+          == if starts_lean and seat == turn % 5 { turn } else { earlier.round.view(seat).lean }
+    }
+    and @towels == earlier.towels
+    and @order == earlier.order
+    and @past == earlier.past
 }
 
 // Makes the player's bid.
@@ -88,6 +121,14 @@ pub fn Game.bid(edit self, amount: Total, starts_lean: Bool) -> Spoken {
   require not @is_over() and @speaker() == :you
   claim if fails { identical(self, old self) }
   claim @towels == old @towels
+
+  // Only a bid that's too low or a second lean is refused.
+  spec seen = (old @round).view((old @round).bids.size % 5)
+  claim succeeds
+    == (seen.bids.all(bid => bid.amount < amount) and not (starts_lean and seen.lean is not none))
+  claim if succeeds {
+    @is_after_bid(old self, amount, starts_lean, Manner { gesture: none, believed: none }, result)
+  }
 
   @speak(amount, starts_lean, Manner { gesture: none, believed: none })
 }
@@ -129,10 +170,28 @@ pub fn Game.play_rival(edit self) -> Event {
   require not @is_over()
 
   // He's given the view from his own seat, and what past rounds have shown everyone.
-  claim before rivals.choose(rival, seen, rates, _) {
-    (old @order)[seen.seat] == :rival(rival)
+  claim before rivals.choose(rival, seen, rates, whims) {
+    seen.seat == (old @round).bids.size % 5
+      and (old @order)[seen.seat] == :rival(rival)
       and seen == (old @round).view(seen.seat)
       and identical(rates, lean_rates(old @order, old @past))
+      and whims == old @whims
+  }
+
+  // He chooses once, and what happens is just what he chose.
+  claim rivals.choose.calls.size == 1
+  claim every rivals.choose(_, _, _, _) returned move {
+    match move {
+      :raise(Raise { amount, starts_lean, gesture, believes }) => result is :spoke(spoken)
+        and @is_after_bid(
+          old self,
+          amount,
+          starts_lean,
+          Manner { gesture, believed: believes },
+          spoken,
+        )
+      :challenge => result is :challenged(_)
+    }
   }
 
   claim if result is :spoke(_) { @towels == old @towels }
