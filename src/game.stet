@@ -20,7 +20,16 @@ pub data Manner { gesture: Gesture?, believed: Bool? }
 // A finished round, with a manner for each bid.
 pub data Record { order: Order, secrets: Reveal, manners: List<Manner> }
 
-pub fn Record.loser(self) -> Wrestler { @order[@secrets.loser()] }
+pub fn Record.loser(self) -> Wrestler {
+  // It's the challenger if the bid was met, and otherwise the bidder.
+  spec bids = @secrets.bids
+  claim result
+    == @order[
+      (bids.size - if @secrets.bowls.sum() >= bids[bids.size - 1].amount { 0 } else { 1 }) % 5
+    ]
+
+  @order[@secrets.loser()]
+}
 
 // A bid as everyone saw it.
 pub data Spoken { turn: Size, bid: Bid, gesture: Gesture? }
@@ -39,11 +48,17 @@ pub type Game {
 }
   // One towel gets wet in each round, and at no other time.
   claim @towels[0] + @towels[1] + @towels[2] + @towels[3] + @towels[4] + @past.size == 20
+  // Each wrestler has wet a towel for each round that he lost, and no others.
+  claim every at in 0..5 {
+    @towels[at] == 4 - @past.count(record => record.loser() == everyone[at])
+  }
   // Everyone has a seat, and each bid has its manner.
   claim every wrestler: Wrestler { @order.has(wrestler) }
   claim @manners.size == @round.bids.size
 
 pub fn Game.new(seed: Int) -> Game {
+  claim result.past.is_empty() and result.round.bids.is_empty() and result.order[0] != :you
+
   var deals = random.stream(seed, 0)
 
   // A rival opens, so that the player sees a bid and a tip before having to make one.
@@ -76,12 +91,34 @@ fn shuffled_ring(opener: Wrestler, edit deals: Rng) -> Order {
   order
 }
 
-pub fn Game.towels_of(self, wrestler: Wrestler) -> Towels { @towels[wrestler.index()] }
-pub fn Game.is_over(self) -> Bool { @towels.has(0) }
+pub fn Game.towels_of(self, wrestler: Wrestler) -> Towels {
+  claim result == 4 - @past.count(record => record.loser() == wrestler)
+
+  @towels[wrestler.index()]
+}
+
+pub fn Game.is_over(self) -> Bool {
+  claim result == any wrestler in everyone { @towels_of(wrestler) == 0 }
+
+  @towels.has(0)
+}
+
 pub fn Game.speaker(self) -> Wrestler { @order[@round.speaker()] }
 
 // Returns whoever has the most dry towels.
 pub fn Game.driest(self) -> List<Wrestler> {
+  claim every wrestler: Wrestler {
+    result.has(wrestler) == every other in everyone { @towels_of(other) <= @towels_of(wrestler) }
+  }
+
+  // Somebody wins, and it isn't anyone who ran out while another stayed dry.
+  claim not result.is_empty()
+  claim every winner in result {
+    every other in everyone {
+      if @towels_of(other) > 0 { @towels_of(winner) > 0 }
+    }
+  }
+
   everyone.filter(wrestler => @towels.all(towels => towels <= @towels_of(wrestler)))
 }
 
@@ -120,7 +157,7 @@ spec fn Game.is_after_bid(
 pub fn Game.bid(edit self, amount: Total, starts_lean: Bool) -> Spoken {
   require not @is_over() and @speaker() == :you
   claim if fails { identical(self, old self) }
-  claim @towels == old @towels
+  claim @towels == old @towels and @whims == old @whims
 
   // Only a bid that's too low or a second lean is refused.
   spec seen = (old @round).view((old @round).bids.size % 5)
@@ -140,11 +177,30 @@ fn Game.speak(edit self, amount: Total, starts_lean: Bool, manner: Manner) -> Sp
   Spoken { turn, bid: @round.bids[turn], gesture: manner.gesture }
 }
 
+// True if the round was challenged, `record` tells it as it was, and its loser is to open the next.
+spec fn Game.is_after_challenge(self, earlier: Game, record: Record) -> Bool {
+  record.order == earlier.order
+    and record.secrets.bids == earlier.round.bids
+    and record.manners == earlier.manners
+    and every seat in 0..5 {
+      record.secrets.bowls[seat] == earlier.round.view(seat).bowls
+        and record.secrets.leans[seat] == earlier.round.view(seat).lean
+    }
+    and @past == earlier.past + [record]
+    and @round.bids.is_empty()
+    and @order[0] == record.loser()
+}
+
 // Has the speaker challenge, sends the loser into the sea, and deals the next round for him to
 // open.
 pub fn Game.challenge(edit self) -> Record {
   require not @is_over()
   claim if fails { identical(self, old self) }
+  claim fails == (old @round).bids.is_empty()
+  claim if succeeds { @is_after_challenge(old self, result) }
+
+  // The next lunch doesn't reach the rivals through their random numbers.
+  claim @whims == old @whims
   claim if succeeds {
     result.order == old @order and result.secrets == (old @round).challenge()
   }
@@ -190,7 +246,7 @@ pub fn Game.play_rival(edit self) -> Event {
           Manner { gesture, believed: believes },
           spoken,
         )
-      :challenge => result is :challenged(_)
+      :challenge => result is :challenged(record) and @is_after_challenge(old self, record)
     }
   }
 
