@@ -133,3 +133,19 @@ test "reading the seal draws level with the rivals, and learning their habits be
   expect 0.18 < by_seal < 0.23
   expect share_of_losses(:read_the_habits) < min(by_seal, 0.19)
 }
+
+// Returns a game in which these wrestlers have lost a round each, by bidding far too much.
+pub fn after_losses(losers: [Wrestler]) -> Game {
+  var game = Game(0)
+  for loser in losers {
+    game.round = Round([3; 5])
+    seat = game.order.find(loser) else panic("everyone has a seat")
+    for turn in 0..=seat {
+      _ = game.speak(20 + turn, false, Manner { gesture: none, believed: none })
+    }
+
+    _ = game.challenge()
+  }
+
+  game
+}

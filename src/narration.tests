@@ -48,3 +48,38 @@ test "a challenge shows every bowl, place and lean" {
 }
 
 expect listed(["a"]) == "a" and listed(["a", "b", "c"]) == "a, b and c"
+
+const names: [Str; 5] = ["you", "Genzo", "Kumo", "Botan", "Tetsu"]
+const positions = [0, 1, 2, 3, 4]
+
+// Returns the ending, as one line, of a game that left everyone with these dry towels.
+fn ending_with(towels: [Int; 5]) -> Text {
+  // Whoever ran out has to lose last.
+  losers =
+    positions.sorted_by(at => -towels[at]).flat_map(at => List.filled(4 - towels[at], everyone[at]))
+  ending(game.after_losses(losers)).join(" ")
+}
+
+test "every possible ending gives the win to the driest, and the pot to whoever ran out" {
+  soaked = each(0..5)
+  for code in 0..256 {
+    var towels = [0; 5]
+    for step, unit in [1, 4, 16, 64] { towels[(soaked + 1 + step) % 5] = 1 + code / unit % 4 }
+    text = ending_with(towels)
+
+    counts = positions.map(at => "{names[at]} {towels[at]}")
+    owner = if soaked == 0 { "your" } else { "{names[soaked]}'s" }
+    expect text.contains("Dry towels: {counts.join(", ")}. That was {owner} last dry towel.")
+
+    winners = positions.filter(at => towels[at] == towels.max()).map(at => "{names[at]}")
+    announcements = [
+      "You are the driest, and you win!",
+      "You share the win! The driest are {listed(winners)}, and the last ladle",
+      "The win and the last ladle of stew go to {listed(winners)}.",
+    ]
+
+    due = if winners == ["you"] { 0 } else if winners.has("you") { 1 } else { 2 }
+    for at, announcement in announcements { expect text.contains(announcement) == (at == due) }
+    expect text.count(" win") == 1
+  }
+}
