@@ -122,6 +122,16 @@ pub fn Game.driest(self) -> List<Wrestler> {
   everyone.filter(wrestler => @towels.all(towels => towels <= @towels_of(wrestler)))
 }
 
+// True if the player can't tell the two games apart. They may differ in the rivals' bowls, leans
+// and beliefs this round, and in the random numbers to come.
+pub spec fn Game.looks_like(self, other: Game) -> Bool {
+  @towels == other.towels
+    and @order == other.order
+    and @past == other.past
+    and @your_view() == other.your_view()
+    and @manners.map(manner => manner.gesture) == other.manners.map(manner => manner.gesture)
+}
+
 pub fn Game.your_view(self) -> View {
   claim @order[result.seat] == :you and result == @round.view(result.seat)
 

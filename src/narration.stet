@@ -62,6 +62,14 @@ pub fn bid(play: Game, spoken: Spoken) -> Lines {
   ["", said] + tip(play.order, spoken.turn, spoken.bid.slide)
 }
 
+// Not a word before the challenge depends on what's hidden from the player.
+pub proof fn keeps_secrets(one: Game, other: Game, spoken: Spoken) {
+  require one.looks_like(other)
+
+  claim round_opening(one) == round_opening(other)
+  claim bid(one, spoken) == bid(other, spoken)
+}
+
 fn tip(order: Order, turn: Size, slide: Int) -> Lines {
   names = Place.all.map(place => name(order[seat_at(turn, place)]))
   [southeast, northeast, keel, northwest, southwest] = names else panic("there are five places")

@@ -80,6 +80,15 @@ fn Session.obey(edit self, command: Command) -> Lines {
   // A move that's refused costs nothing.
   claim if fails { identical(self, old self) }
 
+  // What `think` and `recall` say comes from the player's own view and from finished rounds.
+  claim if succeeds and command is :think(suspicions) and old @stage == :your_turn {
+    result == thinking.think((old @play).order, (old @play).your_view(), suspicions)
+  }
+
+  claim if command is :recall(rival) {
+    succeeds and result == recollection.recall((old @play).past, rival)
+  }
+
   match command {
     :help => ["", "{rules}"]
     :recall(rival) => recollection.recall(@play.past, rival)
@@ -135,6 +144,13 @@ fn Session.prompt(self) -> Lines {
     :your_turn => ["", turn_prompt(@play.your_view())]
     :ended => []
   }
+}
+
+// The prompt doesn't depend on what's hidden from the player.
+pub proof fn prompt_keeps_secrets(one: Session, other: Session) {
+  require one.stage == other.stage and one.play.looks_like(other.play)
+
+  claim one.prompt() == other.prompt()
 }
 
 fn turn_prompt(seen: view.View) -> Text {

@@ -71,6 +71,60 @@ test "whatever is typed, the game can be finished, and its lines fit a terminal"
   for line in lines.join("\n").lines() { expect line.size <= 80 }
 }
 
+// Plays on as the session should, and returns the narration of just those events.
+fn narrate_rivals(edit twin: Game) -> Lines {
+  var lines: Lines = []
+  while twin.speaker() != :you {
+    match twin.play_rival() {
+      :spoke(spoken) => lines += narration.bid(twin, spoken)
+      :challenged(record) => return lines + narrate_challenge(twin, record)
+    }
+  }
+
+  lines
+}
+
+fn narrate_challenge(twin: Game, record: Record) -> Lines {
+  lines = narration.challenge(record, twin.past.size)
+  if twin.is_over() { lines + narration.ending(twin) } else { lines }
+}
+
+type Step = Int where 0 <= it <= 3
+
+// A step of 0 is a challenge.
+data Choice { step: Step, leans: Bool }
+
+// The narration and the prompt are proved to keep the secrets. This checks that the session adds
+// nothing to them, and leaves nothing out.
+test "a move is played as typed, and answered with just its narration and the prompt" (
+  seed: Int,
+  choices: [Choice; 8],
+) {
+  var sitting = Session(seed), twin = Game(seed), moves = 0
+  while not sitting.has_ended() {
+    seen = twin.your_view()
+    choice = choices[moves % choices.size]
+    amount = (seen.bids.last()?.amount else 9) + choice.step
+    (line, due): (Text, Lines) = if sitting.stage == :before_round {
+      ("", narration.round_opening(twin) + narrate_rivals(edit twin))
+    } else if not seen.bids.is_empty() and (choice.step == 0 or amount > 25) {
+      record = twin.challenge()
+      ("c", narrate_challenge(twin, record))
+    } else {
+      leans = choice.leans and seen.lean is none
+      spoken = twin.bid(amount, leans)
+      note: Lines = if leans { ["", "You ease your weight outward."] } else { [] }
+      told = note + narration.bid(twin, spoken)
+      ("{amount}{if leans { " lean" } else { "" }}", told + narrate_rivals(edit twin))
+    }
+
+    answer = sitting.answer(line)
+    expect answer == due + sitting.prompt()
+    expect sitting.play.past == twin.past and sitting.has_ended() == twin.is_over()
+    moves += 1
+  }
+}
+
 // The rest of this file checks the printed game against itself, as a suspicious player would. It
 // calls none of the game's code but the session.
 
