@@ -53,6 +53,16 @@ pub fn Session.greeting(self) -> Lines { ["{welcome}", "{rules}"] + @prompt() }
 pub fn Session.answer(edit self, line: Str) -> Lines {
   require not @has_ended()
 
+  // A line that's misunderstood or refused costs nothing. Only Enter before a round is no command.
+  spec starts_round = old @stage == :before_round and line.is_blank()
+  claim if not starts_round and (commands.parse failed _ or Session.obey failed _) {
+    identical(self, old self)
+  }
+
+  claim before Session.obey(_, command) {
+    commands.parse(line) returns parsed and command == parsed
+  }
+
   var lines = @obey(commands.parse(line)) catch problem {
     match problem {
       commands.Mistake(_) if @stage == :before_round and line.is_blank() => @start_round()
@@ -79,6 +89,13 @@ fn advice(refusal: round.Refusal) -> Text {
 fn Session.obey(edit self, command: Command) -> Lines {
   // A move that's refused costs nothing.
   claim if fails { identical(self, old self) }
+
+  // Only a move made during a round changes the game, and only `quit` ends it early.
+  claim if command is not (:bid(_, _) | :challenge) or old @stage == :before_round {
+    identical(@play, old @play) and @stage == if command == :quit { :ended } else { old @stage }
+  }
+
+  claim before Game.bid(_, amount, starts_lean) { command == :bid(amount, starts_lean) }
 
   // What `think` and `recall` say comes from the player's own view and from finished rounds.
   claim if succeeds and command is :think(suspicions) and old @stage == :your_turn {

@@ -38,6 +38,33 @@ test "a refused line is explained, and changes nothing" {
   expect rest_of_game(sitting) == rest_of_game(at_your_turn(1))
 }
 
+test "a refusal says the same in any game" (seed: Int) {
+  var sitting = at_your_turn(seed)
+  bids = sitting.play.your_view().bids
+  last = bids[bids.size - 1].amount
+  prompt = sitting.prompt()
+  for (line, advice) in [
+    ("{last}", "The bid is already {last}. Go higher, or challenge it."),
+    ("26", "Everyone ate from 1 to 5 bowls, so a bid is from 5 to 25."),
+    ("think 25", "No rival has bid 25 this round."),
+    ("recall seal", "Your rivals are Genzo, Kumo, Botan and Tetsu."),
+  ] {
+    expect sitting.answer(line) == [advice] + prompt
+  }
+
+  expect sitting.answer("help") == ["", "{rules}"] + prompt
+}
+
+test "the prompt offers just the moves that are left" {
+  var seen = view.View { seat: 1, bowls: 2, lean: none, bids: [] }
+  expect turn_prompt(seen) == "> You ate 2. Open with a bid from 5 to 25."
+  seen.bids.push(view.Bid { amount: 24, slide: 0 })
+  expect turn_prompt(seen) == "> You ate 2. Bid 25 or more, challenge 24, or think."
+  seen.bids.push(view.Bid { amount: 25, slide: 0 })
+  seen.lean = 1
+  expect turn_prompt(seen) == "> You ate 2, and you're leaning. All you can do is challenge 25."
+}
+
 test "a move between rounds isn't played blind" {
   var sitting = Session(1)
   expect sitting.answer(each("12", "c"))
