@@ -22,6 +22,22 @@ test "the end of the input is a polite goodbye" with scenarios {
   })
 }
 
+test "all that's printed is what the session says, and then the seed" with scenarios {
+  var sitting = Session(7), input = "", lines = sitting.greeting()
+  while not sitting.has_ended() {
+    for line in ["", "think", "12 lean", "stew", "challenge", "recall kumo", "25"] {
+      input.add("{line}\n")
+      if not sitting.has_ended() { lines += sitting.answer(line) }
+    }
+  }
+
+  with_game(() => {
+    outcome = run_command("--seed 7", input: input)
+    expect outcome.stdout == "{lines.join("\n")}\n(To replay this game, use --seed 7.)\n"
+    expect outcome.exit_code == 0 and outcome.stderr == ""
+  })
+}
+
 test "a seed has to be a number" with scenarios {
   with_game(() => { expect run_command("--seed soup").exit_code == 2 })
 }

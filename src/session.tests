@@ -1,3 +1,5 @@
+import ./stable
+
 // Returns a session in which it's the player's turn in a round that has a bid.
 fn at_your_turn(seed: Int) -> Session {
   var sitting = Session(seed)
@@ -153,9 +155,18 @@ test "a move is played as typed, and answered with just its narration and the pr
 }
 
 // The rest of this file checks the printed game against itself, as a suspicious player would. It
-// calls none of the game's code but the session.
+// calls none of the game's code but the session, and reads the records only to see that the text
+// revealed the real secrets.
 
-data Heard { who: Text, amount: Int, line: Text, report: Text, west: List<Text>, east: List<Text> }
+data Heard {
+  who: Text,
+  amount: Int,
+  line: Text,
+  report: Text,
+  picture: Text,
+  west: List<Text>,
+  east: List<Text>,
+}
 
 fn between(text: Str, start: Str, end: Str) -> Str {
   (_, some(rest)) = text.cut_text(start) else panic("no {start} in {text}")
@@ -177,12 +188,98 @@ fn heard_bids(lines: [Text]) -> List<Heard> {
       amount: first_number(line),
       line,
       report,
+      picture,
       west: picture.cut('[').0.split('+').map(name => "{name.trim()}"),
       east: between(picture, "]", "(").split('+').map(name => "{name.trim()}"),
     })
   }
 
   heard
+}
+
+fn title(wrestler: stable.Wrestler) -> Str {
+  if wrestler is :rival(rival) { rival.title } else { "you" }
+}
+
+// Returns the names in the ring after a bid, as they're printed: two west, the keel and two east.
+fn ring_after(order: [Text], turn: Size) -> List<Text> {
+  [4, 0, 3, 1, 2].map(step => order[(turn + step) % 5])
+}
+
+// Checks that a tip's words and its picture both put everyone in his place, and the seal in his.
+fn audit_tip(bid: Heard, ring: [Text], feet: Int) {
+  expect bid.west == ring[..2]
+    and bid.picture.ends_with("(keel: {ring[2]})")
+    and bid.east == ring[3..]
+  expect between(bid.picture, "[", "]").find('@') == 10 + feet
+  if feet != 0 {
+    heavier = if feet > 0 { bid.east } else { bid.west }
+    expect bid.report.ends_with("toward {heavier.join(" and ")}.")
+  }
+}
+
+// Checks that what follows the challenge is the truth: every bowl, place, lean and bluff.
+fn audit_reveal(text: Str, record: Record) {
+  prose = text.replace("\n", " ")
+  order = record.order.map(wrestler => "{title(wrestler)}")
+  secrets = record.secrets
+  total = secrets.bowls.sum()
+  helpings = List.filled_by(5, seat => "{order[seat]} {secrets.bowls[seat]}")
+  expect prose.contains("Speaking order: {order.join(", ")}.")
+  expect prose.contains("Out come the bowls: {helpings.join(" + ")} = {total}.")
+
+  heard = heard_bids(text.lines().map(line => "{line}"))
+  rows = text.lines().filter(line => line.contains(" | ")).map(row => row.words().list().join(" "))
+  expect heard.size == secrets.bids.size and rows.size == 1 + secrets.bids.size
+  expect rows[0] == "Bid | West | Keel | East | Seal"
+
+  var weights = copy helpings, leans = List<Text>(), bluffs = List<Text>()
+  for turn, bid in secrets.bids {
+    who = order[turn % 5]
+    expect heard[turn].who == who and heard[turn].amount == bid.amount
+    audit_tip(heard[turn], ring_after(order, turn), bid.slide)
+
+    if record.manners[turn].believed == false { bluffs.push("{who} at {bid.amount}") }
+    if secrets.leans[turn % 5] == turn {
+      leans.push("{who} from the bid of {bid.amount}")
+      weights[turn % 5].add("+1")
+    }
+
+    ring = ring_after(weights, turn)
+    seal = if bid.slide == 0 {
+      "level"
+    } else {
+      "{bid.slide.abs()} {if bid.slide > 0 { "east" } else { "west" }}"
+    }
+
+    expect rows[1 + turn]
+      == "{who} {bid.amount} | {ring[0]} {ring[1]} | {ring[2]} | {ring[3]} {ring[4]} | {seal}"
+  }
+
+  expect items_after(prose, "Leaning (+1): ") == leans
+  expect items_after(prose, "with apologies: ") == bluffs
+  expect prose.contains("Nobody leaned.") == leans.is_empty()
+  expect prose.contains("believed every bid") == bluffs.is_empty()
+
+  last = heard[heard.size - 1]
+  challenger = order[heard.size % 5]
+  bow = if challenger == "you" { "You bow" } else { "{challenger} bows" }
+  (verdict, loser) = if total >= last.amount {
+    ("stands", challenger)
+  } else {
+    ("was too high", last.who)
+  }
+
+  expect prose.contains("{bow} to {last.who}.")
+  expect prose.contains(
+    "With {total} bowls eaten, the bid of {last.amount} {verdict}. {loser.replace("you", "You")} "
+  )
+}
+
+// Returns the items of a list such as "a, b and c.", or none of them if `start` isn't there.
+fn items_after(prose: Str, start: Str) -> List<Text> {
+  if not prose.contains(start) { return [] }
+  between(prose, start, ".").replace(" and ", ",").split(',').map(item => "{item.trim()}")
 }
 
 // Checks one round's text, and returns who lost it.
@@ -240,7 +337,11 @@ test "the seal, the habits and the towels agree with what's revealed" (seed: Int
   }
 
   transcript = lines.join("\n")
-  losers = transcript.split_text("--- Round").list()[1..].map(text => audit_round(text))
+  rounds = transcript.split_text("--- Round").list()[1..].map(text => "{text}")
+  expect rounds.size == sitting.play.past.size
+  for number, text in rounds { audit_reveal(text, sitting.play.past[number]) }
+
+  losers = rounds.map(text => audit_round(text))
   counts = ["you", "Genzo", "Kumo", "Botan", "Tetsu"].map(
     name => "{name} {4 - losers.count(loser => loser == name)}"
   )
