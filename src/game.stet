@@ -148,9 +148,7 @@ spec fn Game.is_after_bid(
   spoken: Spoken,
 ) -> Bool {
   turn = earlier.round.bids.size
-  spoken.turn == turn
-    and spoken.bid.amount == amount
-    and spoken.gesture == manner.gesture
+  spoken == Spoken { turn, bid: Bid { amount, slide: spoken.bid.slide }, gesture: manner.gesture }
     and @round.bids == earlier.round.bids + [spoken.bid]
     and @manners == earlier.manners + [manner]
     and every seat in 0..5 {

@@ -110,6 +110,53 @@ test "the rivals remember who leans" {
   expect lean_rates(everyone, finished(1, :ignore_the_seal).past)[0] < 0.2
 }
 
+test "a lean rate counts each bid up to and including the one that began the lean" {
+  // You lean on your second bid, Genzo on his first, and Kumo makes two bids without.
+  var play = Round([3; 5])
+  for turn in 0..8 { play.bid(5 + turn, turn == 1 or turn == 5) }
+  record = Record { order: everyone, secrets: play.challenge(), manners: [] }
+  expect lean_rates(everyone, [record]) == [2.0 / 5.0, 2.0 / 4.0, 1.0 / 5.0, 1.0 / 4.0, 1.0 / 4.0]
+
+  // A rate goes with the wrestler, wherever he sits next.
+  var order = everyone
+  order.reverse()
+  expect lean_rates(order, [record, record])
+    == [1.0 / 5.0, 1.0 / 5.0, 1.0 / 7.0, 3.0 / 5.0, 3.0 / 7.0]
+}
+
+// The odds take every lunch to be equally likely, so a biased deal would cost the rivals their
+// skill.
+test "every two seats get every two helpings equally often, in the first round and the next" {
+  is_first = each(true, false)
+  var counts = Map<(Int, Int, Int, Int), Int>()
+  for seed in 0..10_000 {
+    var game = Game(seed)
+    if not is_first {
+      game.round.bid(5, false)
+      game.manners.push(Manner { gesture: none, believed: none })
+      _ = game.challenge()
+    }
+
+    for a in 0..5 {
+      for b in 0..a {
+        counts.increment((a, b, game.round.view(a).bowls, game.round.view(b).bowls))
+      }
+    }
+  }
+
+  // Each is expected 400 times, give or take 20.
+  expect counts.size == 250 and counts.values().all(count => 320 < count < 480)
+}
+
+test "any rival may open the game, and the other seats come in any order" {
+  var orders = Set<List<Int>>()
+  for seed in 0..2000 {
+    orders.add(Game(seed).order.map(wrestler => wrestler.index()))
+  }
+
+  expect orders.size == 4 * 24
+}
+
 // Returns the share of the rounds that the player loses in a hundred games. An even share is 0.2.
 fn share_of_losses(style: Style) -> F64 {
   var rounds = 0, losses = 0

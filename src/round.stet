@@ -47,6 +47,18 @@ pub fn Round.view(self, seat: Seat) -> View {
   View { seat, bowls: @bowls[seat], lean: @leans[seat], bids: @bids }
 }
 
+// Two rounds give a wrestler the same view if they differ only in the others' secrets. This is
+// about every field of a View and a Bid, even one that's added later.
+pub proof fn view_keeps_secrets(one: Round, other: Round, seat: Seat) {
+  require one.bowls[seat] == other.bowls[seat] and one.leans[seat] == other.leans[seat]
+  require one.bids.size == other.bids.size
+  require every turn, bid in one.bids {
+    bid.amount == other.bids[turn].amount and bid.slide == other.bids[turn].slide
+  }
+
+  claim one.view(seat) == other.view(seat)
+}
+
 // Makes the speaker's bid, circles the ring and tips the floe.
 pub fn Round.bid(edit self, amount: Total, starts_lean: Bool) {
   spec seat = (old @bids).size % 5
