@@ -196,3 +196,46 @@ pub fn after_losses(losers: [Wrestler]) -> Game {
 
   game
 }
+
+// Returns the game with other secrets that look the same from this seat. `pick` chooses which.
+pub fn lookalike(game: Game, seat: Seat, pick: u32) -> Game {
+  seen = game.round.view(seat)
+  var rng = random.new(pick)
+  leans = rng.choice(reckoning.leans_that_fit(seen)) else panic("the real leans fit")
+  lunch = rng.choice(reckoning.lunches_that_fit(seen, leans)) else panic("these leans fit")
+
+  var other = copy game
+  other.round = Round(lunch)
+  for turn, bid in seen.bids { other.round.bid(bid.amount, leans[turn % 5] == turn) }
+  for edit manner in other.manners { manner.believed = manner.believed.map(_ => rng.chance(0.5)) }
+  other.deals = rng
+  expect other.round.view(seat) == seen
+  other
+}
+
+test "at any point in a game, other secrets change neither a rival's move nor his later whims" (
+  seed: Int,
+  style: Style,
+  pick: u32,
+) {
+  set_time_limit(120s)
+  var game = Game(seed)
+  while not game.is_over() {
+    if game.speaker() == :you {
+      game.play_you(style)
+      continue
+    }
+
+    seat = game.round.speaker()
+    var other = lookalike(game, seat, pick)
+    match (game.play_rival(), other.play_rival()) {
+      (:spoke(first), :spoke(second)) => {
+        expect first.bid.amount == second.bid.amount and game.manners.last() == other.manners.last()
+        expect game.round.view(seat).lean == other.round.view(seat).lean
+      }
+      (first, second) => expect first is :challenged(_) and second is :challenged(_)
+    }
+
+    expect game.whims.next() == other.whims.next()
+  }
+}

@@ -154,6 +154,29 @@ test "a move is played as typed, and answered with just its narration and the pr
   }
 }
 
+test "a line that makes no move gets the same answer whatever is hidden" (seed: Int, pick: u32) {
+  set_time_limit(120s)
+  var sitting = Session(seed)
+  while not sitting.has_ended() and sitting.play.past.size < 6 {
+    seen = sitting.play.your_view()
+    other = Session { ..sitting, play: game.lookalike(sitting.play, seen.seat, pick) }
+    var lines: List<Text> = [
+      "think", "think genzo", "think 13", "recall kumo", "help", "stew", "26", "quit",
+    ]
+    if seen.bids.last() is some(last) { lines.push("{last.amount}") } else { lines.push("c") }
+    if seen.lean is not none { lines.push("25 lean") }
+    for line in lines { expect answer_of(sitting, line) == answer_of(other, line) }
+
+    _ = sitting.answer(match (sitting.stage, seen.lowest_bid()) {
+      (:your_turn, some(lowest)) if seen.lean is none => "{lowest} lean"
+      (:your_turn, _) => "challenge"
+      else => ""
+    })
+  }
+}
+
+fn answer_of(take sitting: Session, line: Str) -> Lines { sitting.answer(line) }
+
 // The rest of this file checks the printed game against itself, as a suspicious player would. It
 // calls none of the game's code but the session, and reads the records only to see that the text
 // revealed the real secrets.
