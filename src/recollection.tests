@@ -1,4 +1,5 @@
 import ./game { Manner }
+import ./reckoning
 import ./round { Round }
 import ./stable { everyone }
 
@@ -17,3 +18,30 @@ test "each of a rival's bids is listed with what lay behind it" {
 }
 
 expect recall([], :botan) == ["Botan hasn't bid in a finished round yet."]
+
+test "a row is read from the rival's own seat, in each round" (
+  rival: Rival,
+  lunches: [reckoning.Lunch; 2],
+  shift: u8,
+) {
+  var past = List<Record>(), due = List<Text>()
+  for index, lunch in lunches {
+    var order = everyone
+    seat = (shift + index) % 5
+    order.swap(seat, stable.Wrestler.rival(rival).index())
+
+    // Everyone bids twice. He alone believes his bids, and he leans from the second.
+    var play = Round(lunch), manners = List<Manner>()
+    for turn in 0..10 {
+      play.bid(5 + 2 * turn, turn == seat + 5)
+      manners.push(Manner { gesture: none, believed: turn % 5 == seat })
+    }
+
+    past.push(Record { order, secrets: play.challenge(), manners })
+    step = if seat == 0 { "opening" } else { "up 2" }
+    due.push("{index + 1} {lunch[seat]} {5 + 2 * seat}, {step} yes no -")
+    due.push("{index + 1} {lunch[seat]} {15 + 2 * seat}, up 2 yes began -")
+  }
+
+  expect recall(past, rival)[3..].map(row => row.words().list().join(" ")) == due
+}
