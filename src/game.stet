@@ -138,7 +138,7 @@ pub fn Game.your_view(self) -> View {
   @round.view(@order.find(:you) else panic("everyone has a seat"))
 }
 
-// True if the only change is that the speaker made this bid, and `spoken` is what everyone saw.
+// True if the speaker made this bid, nothing else happened, and `spoken` is what everyone saw.
 spec fn Game.is_after_bid(
   self,
   earlier: Game,

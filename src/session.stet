@@ -53,10 +53,15 @@ pub fn Session.greeting(self) -> Lines { ["{welcome}", "{rules}"] + @prompt() }
 pub fn Session.answer(edit self, line: Str) -> Lines {
   require not @has_ended()
 
-  // A line that's misunderstood or refused costs nothing. Only Enter before a round is no command.
+  // A line that's misunderstood or refused costs nothing. Enter before a round is neither.
   spec starts_round = old @stage == :before_round and line.is_blank()
   claim if not starts_round and (commands.parse failed _ or Session.obey failed _) {
     identical(self, old self)
+  }
+
+  // Nor does a command that isn't a move.
+  claim if commands.parse(line) returns command and command is not (:bid(_, _) | :challenge) {
+    identical(@play, old @play)
   }
 
   claim before Session.obey(_, command) {
