@@ -17,6 +17,8 @@
 5. Whoever was wrong about the bid loses one towel, and nobody else loses any.
 6. Bids only go up, nobody leans twice in a round, and a line that's refused costs me nothing.
 7. The wrestlers play well and stay courteous, whether they're winning or losing.
+8. Before a challenge, only the bids, the seal and the habits tell me anything of a rival's secrets.
+9. The win goes to whoever has the most dry towels, and never to the one who ran out.
 
 ## Other rules that a player would notice
 - The habits: Genzo leans after a modest bid, and starts after no other. Kumo hiccups when he

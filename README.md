@@ -35,23 +35,45 @@ bowl for the rest of the round. After a challenge, every tip is shown again with
 Each rival has a habit that's the same in every game. NOTES.md gives them away.
 
 ## What's proved
-- Each slide that's recorded follows from the real bowls, places and leans, and a challenge hands
-  over those same bowls, leans and slides. The ring moves one place with each bid.
-- Bids only go up, a lean starts with the leaner's own bid and at most once a round, and a move
-  that's refused changes nothing.
-- A challenge costs whoever was wrong one towel, and nobody else any. An exact bid stands.
-- To choose a move, a rival is handed only his own lunch and lean, the bids and slides, how often
-  each wrestler has leaned before, and a source of random numbers.
-- The move that he chooses is a legal one, and follows his habit. That the "belief" behind a habit
-  matches his odds is only tested.
+- **The seal.** Each slide that's recorded follows from the real bowls, places and leans. The ring
+  moves one place with each bid.
+- **The reveal.** A challenge, yours or a rival's, files the round with its real bowls, seats,
+  leans, slides and gestures, and leaves earlier rounds as they were.
+- **Moves.** Bids only go up, and a lean starts with the leaner's own bid and at most once a round.
+  On your turn, a bid that keeps those rules is accepted and recorded as you made it, and so is a
+  challenge once someone has bid. A line that's refused or isn't a move, such as `think`, leaves the
+  game as it was. Reading your line as a command is only tested.
+- **Towels.** Each wrestler has four, less one for each round in which he was wrong. An exact bid
+  stands, and the loser opens the next round. The game counts as over just when someone has none,
+  and its winners are just those with the most. Announcing that is only tested.
+- **No peeking.** To choose a move, a rival is handed only his own lunch and lean, the bids and
+  slides, lean rates worked out from finished rounds, and a source of random numbers. So he doesn't
+  know the score either. That no secret gets into those random numbers is only tested.
+- **Habits.** A rival chooses once a turn, and the bid, lean, gesture and belief that are recorded
+  are the ones that he chose. The move is legal, and follows his habit. He believes a bid just when
+  his odds give it a half or better, and Kumo and Botan start to lean only on bids that they don't
+  believe. That the odds are right is only tested.
+- **Your rivals' secrets.** The words for a round's opening, a bid, a tip and the prompt, and what
+  `think` and `recall` work out, depend only on what you've seen and your own lunch and lean. That
+  nothing is added to them, and that a refusal gives nothing away, is only tested.
+
+The proofs are about calls that return, so they don't rule out a crash.
 
 ## What's only tested
-- The printed text. Whole games are read back, and their slides, habits and towels are checked
-  against their reveals.
-- The odds, `think`, `recall`, reading commands, and who wins.
-- The rivals' skill. Over a hundred simulated games each, three ways of playing that ignore the
+- **The printed text is true.** Whole games are read back, and each place, slide, habit, reveal and
+  towel count is checked against the real round. Each possible final score is checked for who's
+  named the winner.
+- **Nothing else leaks.** Through generated games, the hidden bowls and leans are swapped for others
+  that fit, and neither a rival's move nor the answer to a line that makes no move may change. A
+  move is answered with just its narration and the prompt.
+- **Courtesy.** What the wrestlers say has to be a line in src/proofread/speech.txt, the narration
+  has to use the words in src/proofread/words.txt, and every loser bows. That those lists are polite
+  was only proofread, as were the help and most advice. A rude sentence made of listed words could
+  pass.
+- **The odds,** against a slow model, and the lean rates, the fairness of the deal, how often a rival
+  leans on a whim, `think`, `recall` and reading commands.
+- **The rivals' skill.** Over a hundred simulated games each, three ways of playing that ignore the
   seal lose more than their share of rounds, reading it draws level, and using the habits too gets
   ahead.
 
-That nobody moves out of turn or after the game's end is checked at run time. The wrestlers'
-courtesy was only proofread.
+That nobody moves out of turn or after the game's end is checked at run time.
