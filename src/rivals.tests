@@ -38,6 +38,21 @@ test "Kumo hiccups when he believes his bid, and not when he's bluffing" {
   expect 0 < bluffs < 30
 }
 
+test "Kumo hiccups on a bid whose chance is exactly a half" {
+  // From his seat, 14 or more is just as likely as 13 or fewer.
+  var play = Round([1, 3, 2, 1, 1]), even_bids = 0
+  for amount in [5, 8] { play.bid(amount, false) }
+  for seed in 0..60 {
+    var whims = random.new(seed)
+    :raise(raise) =
+      choose(:kumo, play.view(2), [1.0 / 3.0; 5], edit whims) else panic("8 is likely")
+    expect (raise.gesture == :hiccup) == (raise.amount <= 14)
+    if raise.amount == 14 { even_bids += 1 }
+  }
+
+  expect even_bids > 0
+}
+
 test "Genzo makes both kinds of bid, and leans after just the modest ones" {
   var modest = 0
   for seed in 0..60 {
