@@ -58,10 +58,13 @@ test "a lean makes the next speaker expect more, and less so from a known leaner
   expect fooled > expected_total(faked, [0.9; 5]) + 0.25
 }
 
+// Lean rates as fractions, so that the model has nothing to round.
+data ExactRates { leans: [Int; 5], out_of: Int }
+
 // A slow model of the odds, which shares no code with them. It tries every lunch with every way
-// that the others could have leaned, and returns a weight for each total.
-fn model_weights(seen: View, rates: LeanRates) -> [F64; 26] {
-  var weights = [0.0; 26]
+// that the others could have leaned, and returns a whole-number weight for each total.
+fn model_weights(seen: View, rates: ExactRates) -> [Int; 26] {
+  var weights = [0; 26]
   for (leans, chance) in model_leans(seen, rates, 0) {
     for code in 0..3125 {
       lunch = [
@@ -80,23 +83,24 @@ fn model_weights(seen: View, rates: LeanRates) -> [F64; 26] {
   weights
 }
 
-// Returns each way that the seats from this one on could have leaned, with its chance.
-fn model_leans(seen: View, rates: LeanRates, seat: Size) -> List<(List<Lean>, F64)> {
-  if seat == 5 { return [([], 1.0)] }
+// Returns each way that the seats from this one on could have leaned, with its relative chance.
+fn model_leans(seen: View, rates: ExactRates, seat: Size) -> List<(List<Lean>, Int)> {
+  if seat == 5 { return [([], 1)] }
 
-  var ways: List<(Lean, F64)> = [], still_upright = 1.0
+  var ways: List<(Lean, Int)> = [], still_upright = 1
   if seat == seen.seat {
-    ways.push((seen.lean, 1.0))
+    ways.push((seen.lean, 1))
   } else {
     for turn in seat..seen.bids.size by 5 {
-      ways.push((turn, still_upright * rates[seat]))
-      still_upright *= 1.0 - rates[seat]
+      for edit way in ways { way.1 *= rates.out_of }
+      ways.push((turn, still_upright * rates.leans[seat]))
+      still_upright *= rates.out_of - rates.leans[seat]
     }
 
     ways.push((none, still_upright))
   }
 
-  var all_ways = List<(List<Lean>, F64)>()
+  var all_ways = List<(List<Lean>, Int)>()
   for (rest, rest_chance) in model_leans(seen, rates, seat + 1) {
     for (lean, chance) in ways { all_ways.push(([lean] + rest, chance * rest_chance)) }
   }
@@ -104,9 +108,10 @@ fn model_leans(seen: View, rates: LeanRates, seat: Size) -> List<(List<Lean>, F6
   all_ways
 }
 
-// It's 0 if the seal rules this out, and otherwise 0.6 for each false bid that someone else made.
-fn model_credit(seen: View, lunch: [Int; 5], leans: [Lean]) -> F64 {
-  var credit = 1.0
+// It's 0 if the seal rules this out. A false bid that someone else made counts for 3, to any other
+// bid's 5.
+fn model_credit(seen: View, lunch: [Int; 5], leans: [Lean]) -> Int {
+  var credit = 1
   for turn, bid in seen.bids {
     var slide = 0
     for step, side in [-1, 1, 1, 0, -1] {
@@ -115,11 +120,27 @@ fn model_credit(seen: View, lunch: [Int; 5], leans: [Lean]) -> F64 {
         * (lunch[seat] + if leans[seat] is some(since) and since <= turn { 1 } else { 0 })
     }
 
-    if slide != bid.slide { return 0.0 }
-    if turn % 5 != seen.seat and lunch.sum() < bid.amount { credit *= 0.6 }
+    if slide != bid.slide { return 0 }
+    credit *= if turn % 5 != seen.seat and lunch.sum() < bid.amount { 3 } else { 5 }
   }
 
   credit
+}
+
+// Rivals act on whether a chance reaches a mark, such as a half, so it isn't enough to be close.
+fn expect_exact_odds(seen: View, rates: ExactRates) {
+  var float_rates = [0.0; 5]
+  for seat, leans in rates.leans { float_rates[seat] = F64(leans) / F64(rates.out_of) }
+  odds = Odds(seen, float_rates)
+  weights = model_weights(seen, rates)
+  for amount in 5..=25 {
+    chance = odds.chance_of_at_least(amount)
+    (part, whole) = (weights[amount..].sum(), weights.sum())
+    expect (chance - F64(part) / F64(whole)).abs() < 1e-9
+    for percent in 1..100 {
+      expect (chance >= F64(percent) / 100.0) == (100 * part >= percent * whole)
+    }
+  }
 }
 
 // Seven bids are enough for two wrestlers to have had a second chance to lean.
@@ -137,10 +158,18 @@ test "the odds are those of a slow model" (
     play.bid(9 + 2 * turn, wants_to_lean[turn] and play.view(play.speaker()).lean is none)
   }
 
-  rates = [0.1, 0.3, 0.5, 0.7, 0.9]
-  odds = Odds(play.view(seat), rates)
-  weights = model_weights(play.view(seat), rates)
-  for amount in 5..=25 {
-    expect (odds.chance_of_at_least(amount) - weights[amount..].sum() / weights.sum()).abs() < 1e-9
+  expect_exact_odds(play.view(seat), ExactRates { leans: [1, 3, 5, 7, 9], out_of: 10 })
+}
+
+// Ties are commonest while everyone has the same lean rate, as in a game's first round.
+test "a chance that's exactly on a mark reaches it, whatever the lunch" {
+  set_time_limit(120s)
+  bid_count = each(1..=4)
+  for bowls in 1..=5 {
+    before_any_tip = played([bowls; 5], []).view(bid_count)
+    for lunch in lunches_that_fit(before_any_tip, [none; 5]) {
+      seen = played(lunch, List.filled(bid_count, false)).view(bid_count)
+      expect_exact_odds(seen, ExactRates { leans: [1; 5], out_of: 3 })
+    }
   }
 }
