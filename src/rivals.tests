@@ -16,6 +16,14 @@ test "a bid that his own lunch makes certain is never challenged" (rival: Rival,
   expect move_after(rival, [1, 5, 1, 1, 1], [9], seed) is :raise(_)
 }
 
+test "he doesn't bid 25 on four bowls while 24 may be false" (rival: Rival, seed: u8) {
+  var play = Round([5, 4, 5, 5, 5]), whims = random.new(seed)
+  for amount in [12, 14, 16, 17, 18, 24] { play.bid(amount, amount == 12 or amount == 17) }
+  (seen, rates) = (play.view(1), [0.5, 0.5, 0.2, 0.5, 0.2])
+  expect 0.85 < Odds(seen, rates).chance_of_at_least(24) < 1.0
+  expect choose(rival, seen, rates, edit whims) == :challenge
+}
+
 test "he reads the seal: the same bids and the same lunch, but other tips" (
   rival: Rival,
   seed: u8,
