@@ -51,6 +51,12 @@ pub fn choose(rival: Rival, seen: View, rates: LeanRates, edit whims: Rng) -> Mo
     raise.believes == (Odds(seen, rates).chance_of_at_least(raise.amount) >= 0.5)
   }
 
+  // A bid of 25 is settled at once, like a challenge, so he never picks it as the likelier loss.
+  claim if result is :raise(raise) and raise.amount == 25 and seen.bids.last() is some(last) {
+    not (Odds(seen, rates).chance_of_at_least(last.amount)
+      < 1.0 - Odds(seen, rates).chance_of_at_least(25))
+  }
+
   odds = Odds(seen, rates)
   lowest = seen.lowest_bid() else return :challenge
   if seen.bids.last() is some(last) and is_challenge_safer(odds, last.amount, lowest) {

@@ -24,6 +24,28 @@ test "he doesn't bid 25 on four bowls while 24 may be false" (rival: Rival, seed
   expect choose(rival, seen, rates, edit whims) == :challenge
 }
 
+test "after a bid of 24, he picks whichever of his two moves is less likely to lose" {
+  (rate, bid_count) = (each(0.05, 0.3), each(1..=6))
+
+  // The bits say who ate four bowls and not five, and who leans.
+  for bits in 0..1024 {
+    var lunch: Lunch = [5; 5], whims = random.new(bits)
+    for seat in 0..5 { lunch[seat] -= (bits >> seat) & 1 }
+    var play = Round(lunch)
+    for turn in 0..bid_count {
+      play.bid(25 - bid_count + turn, (bits >> (5 + turn)) & 1 == 1)
+    }
+
+    seen = play.view(play.speaker())
+    odds = Odds(seen, [rate; 5])
+    (challenge_loses, bid_loses) = (odds.chance_of_at_least(24), 1.0 - odds.chance_of_at_least(25))
+    expect match choose(:genzo, seen, [rate; 5], edit whims) {
+      :challenge => challenge_loses <= bid_loses
+      :raise(_) => bid_loses <= challenge_loses
+    }
+  }
+}
+
 test "he reads the seal: the same bids and the same lunch, but other tips" (
   rival: Rival,
   seed: u8,
