@@ -65,6 +65,14 @@ pub fn choose(rival: Rival, seen: View, rates: LeanRates, edit whims: Rng) -> Mo
 
   nerves = if seen.bids.is_empty() { opening_nerves[..] } else { raising_nerves[..] }
   amount = highest_bid(odds, lowest, nerves[whims.below(nerves.size)])
+
+  // Nobody can raise the top bid, so a false one is sure to be caught.
+  if amount == view.max_total and seen.bids.last() is some(last) {
+    if odds.chance_of_at_least(last.amount) < 1.0 - odds.chance_of_at_least(amount) {
+      return :challenge
+    }
+  }
+
   believes = odds.chance_of_at_least(amount) >= 0.5
   :raise(raise_by_habit(rival, seen, amount, believes, has_whim: whims.chance(0.5)))
 }
