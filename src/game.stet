@@ -199,9 +199,20 @@ spec fn Game.is_after_challenge(self, earlier: Game, record: Record) -> Bool {
     and @order[0] == record.loser()
 }
 
+// Makes the player's challenge.
+pub fn Game.challenge(edit self) -> Record {
+  require not @is_over() and @speaker() == :you
+  claim if fails { identical(self, old self) }
+  claim fails == (old @round).bids.is_empty()
+  claim if succeeds { @is_after_challenge(old self, result) }
+  claim @whims == old @whims
+
+  @settle()
+}
+
 // Has the speaker challenge, sends the loser into the sea, and deals the next round for him to
 // open.
-pub fn Game.challenge(edit self) -> Record {
+fn Game.settle(edit self) -> Record {
   require not @is_over()
   claim if fails { identical(self, old self) }
   claim fails == (old @round).bids.is_empty()
@@ -266,7 +277,7 @@ pub fn Game.play_rival(edit self) -> Event {
   match move {
     :raise(Raise { amount, starts_lean, gesture, believes }) =>
       Event.spoke(@speak(amount, starts_lean, Manner { gesture, believed: believes }))
-    :challenge => Event.challenged(@challenge())
+    :challenge => Event.challenged(@settle())
   } catch _ {
     panic("a rival's move is always allowed")
   }

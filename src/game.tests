@@ -134,7 +134,7 @@ test "every two seats get every two helpings equally often, in the first round a
     if not is_first {
       game.round.bid(5, false)
       game.manners.push(Manner { gesture: none, believed: none })
-      _ = game.challenge()
+      _ = game.settle()
     }
 
     for a in 0..5 {
@@ -191,7 +191,7 @@ pub fn after_losses(losers: [Wrestler]) -> Game {
       _ = game.speak(20 + turn, false, Manner { gesture: none, believed: none })
     }
 
-    _ = game.challenge()
+    _ = game.settle()
   }
 
   game
