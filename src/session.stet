@@ -64,9 +64,17 @@ pub fn Session.answer(edit self, line: Str) -> Lines {
     identical(@play, old @play)
   }
 
+  // A command is obeyed once, and nothing else moves for the player.
   claim before Session.obey(_, command) {
     commands.parse(line) returns parsed and command == parsed
   }
+
+  claim if commands.parse(line) returns _ { Session.obey.calls.size == 1 }
+  claim before Game.bid(_, amount, starts_lean) {
+    commands.parse(line) returns command and command == :bid(amount, starts_lean)
+  }
+
+  claim before Game.challenge(_) { commands.parse(line) returns :challenge }
 
   var lines = @obey(commands.parse(line)) catch problem {
     match problem {
@@ -100,7 +108,16 @@ fn Session.obey(edit self, command: Command) -> Lines {
     identical(@play, old @play) and @stage == if command == :quit { :ended } else { old @stage }
   }
 
+  // On the player's turn, his move goes to the game once, and only the game may refuse it.
   claim before Game.bid(_, amount, starts_lean) { command == :bid(amount, starts_lean) }
+  claim before Game.challenge(_) { command == :challenge }
+  claim if old @stage == :your_turn and command is :bid(_, _) {
+    Game.bid.calls.size == 1 and succeeds == (Game.bid returned _)
+  }
+
+  claim if old @stage == :your_turn and command == :challenge {
+    Game.challenge.calls.size == 1 and succeeds == (Game.challenge returned _)
+  }
 
   // What `think` and `recall` say comes from the player's own view and from finished rounds.
   claim if succeeds and command is :think(suspicions) and old @stage == :your_turn {
