@@ -59,6 +59,9 @@ pub type Game {
 pub fn Game.new(seed: Int) -> Game {
   claim result.past.is_empty() and result.round.bids.is_empty() and result.order[0] != :you
 
+  // The rivals' random numbers start from the seed alone, and not from the lunch.
+  claim result.whims == random.stream(seed, 1)
+
   var deals = random.stream(seed, 0)
 
   // A rival opens, so that the player sees a bid and a tip before having to make one.

@@ -148,6 +148,22 @@ test "every two seats get every two helpings equally often, in the first round a
   expect counts.size == 250 and counts.values().all(count => 320 < count < 480)
 }
 
+test "the rivals' random numbers say nothing about the deal" {
+  var counts = Map<(Int, Int, Int, Int), Int>()
+  for seed in 0..10_000 {
+    var game = Game(seed)
+    for draw in 0..20 {
+      whim = game.whims.below(5)
+      for seat in 0..5 {
+        counts.increment((draw, whim, seat, game.round.view(seat).bowls))
+      }
+    }
+  }
+
+  // Each is expected 400 times, give or take 20.
+  expect counts.size == 2500 and counts.values().all(count => 300 < count < 500)
+}
+
 test "any rival may open the game, and the other seats come in any order" {
   var orders = Set<List<Int>>()
   for seed in 0..2000 {
