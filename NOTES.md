@@ -2,12 +2,17 @@
 
 ## Open questions about the spec
 - **What is "truthful"?** A rival who hiccuped whenever his bid was really true would be peeking. So
-  Kumo hiccups when he believes his bid: he puts its chance at a half or better. He can be wrong.
+  Kumo hiccups when he believes his bid: he puts its chance at a half or better. He can be wrong,
+  and about one hiccup in five is on a false bid.
+- **Must a habit be learnable in one game?** In about a third of games Kumo never bluffs, so he
+  hiccups on every bid, and the player can't yet see what it means. He could be made to bluff more.
 - **How long is a lean?** One rival "always" leans after a modest bid, yet a lean comes "once a
   round". So a lean starts with one of your own bids, and is held until the round ends.
 - **What is a "modest bid"?** The leaner's own bid, when it raises by just one or opens at 12 or less.
 - **How does the game end?** When anyone's last towel is wet. Whoever has the most dry ones wins, and
   a tie is shared. So there are always five in the ring.
+- **Should `challenge 15` be a command?** The prompt says "challenge 15", but only `challenge` or `c`
+  is accepted. The longer form gets advice and costs nothing. It could be accepted for the last bid.
 
 ## Rules that must always hold
 1. The seal never lies: each slide follows from the real bowls, places and leans.
@@ -27,6 +32,7 @@
 - Tetsu starts to lean on half his chances. Kumo and Botan do on half their bluffs, with no sign.
 - Rivals don't read each other's gestures. They do give bids some credit, and remember who has
   leaned in this game.
+- A rival may jump to any bid that he gives a fair chance, even 25, when a lower one would be safer.
 - After a challenge, rivals also own up to the bids that they didn't believe.
 - A rival opens the first round, and the loser opens the next. The other seats are shuffled each
   round, so a short round may end before your turn.

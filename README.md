@@ -41,8 +41,9 @@ Each rival has a habit that's the same in every game. NOTES.md gives them away.
   leans, slides and gestures, and leaves earlier rounds as they were.
 - **Moves.** Bids only go up, and a lean starts with the leaner's own bid and at most once a round.
   On your turn, a bid that keeps those rules is accepted and recorded as you made it, and so is a
-  challenge once someone has bid. A line that's refused or isn't a move, such as `think`, leaves the
-  game as it was. Reading your line as a command is only tested.
+  challenge once someone has bid. No move is made for you that you didn't type. A line that's
+  refused, or a command that isn't a move, such as `think`, leaves the game as it was. Reading your
+  line as a command is only tested.
 - **Towels.** Each wrestler has four, less one for each round in which he was wrong. An exact bid
   stands, and the loser opens the next round. The game counts as over just when someone has none,
   and its winners are just those with the most. Announcing that is only tested.
@@ -52,7 +53,8 @@ Each rival has a habit that's the same in every game. NOTES.md gives them away.
 - **Habits.** A rival chooses once a turn, and the bid, lean, gesture and belief that are recorded
   are the ones that he chose. The move is legal, and follows his habit. He believes a bid just when
   his odds give it a half or better, and Kumo and Botan start to lean only on bids that they don't
-  believe. That the odds are right is only tested.
+  believe. He never raises to 25 if his odds make that likelier to lose than a challenge. That the
+  odds are right is only tested.
 - **Your rivals' secrets.** The words for a round's opening, a bid, a tip and the prompt, and what
   `think` and `recall` work out, depend only on what you've seen and your own lunch and lean. That
   nothing is added to them, and that a refusal gives nothing away, is only tested.
@@ -70,8 +72,8 @@ The proofs are about calls that return, so they don't rule out a crash.
   has to use the words in src/proofread/words.txt, and every loser bows. That those lists are polite
   was only proofread, as were the help and most advice. A rude sentence made of listed words could
   pass.
-- **The odds,** against a slow model, and the lean rates, the fairness of the deal, how often a rival
-  leans on a whim, `think`, `recall` and reading commands.
+- **The odds,** against a slow model in exact fractions, and the lean rates, the fairness of the
+  deal, how often a rival leans on a whim, `think`, `recall` and reading commands.
 - **The rivals' skill.** Over a hundred simulated games each, three ways of playing that ignore the
   seal lose more than their share of rounds, reading it draws level, and using the habits too gets
   ahead.
