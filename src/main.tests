@@ -41,3 +41,29 @@ test "all that's printed is what the session says, and then the seed" with scena
 test "a seed has to be a number" with scenarios {
   with_game(() => { expect run_command("--seed soup").exit_code == 2 })
 }
+
+// Plays a new game in which these lines are typed, and returns all that's printed.
+fn output_of(seed: Int, typed: [Str]) -> Text {
+  outcome = run_command("--seed {seed}", input: "{typed.join("\n")}\n")
+  expect outcome.exit_code == 0 and outcome.stderr == ""
+  outcome.stdout
+}
+
+test "a challenge that names the last bid is the same as a plain one" with scenarios {
+  with_game(() => {
+    output = output_of(3, ["", each("challenge 15", "c 15", "doubt 15", "  CHALLENGE   15 ")])
+    expect output.contains("Bid 16 or more, challenge 15, or think.")
+    expect output.contains("With 16 bowls eaten, the bid of 15 stands.")
+    expect output.contains("You bow from the water")
+    expect output == output_of(3, ["", "challenge"])
+  })
+}
+
+test "a challenge that names a false bid wins the round" with scenarios {
+  with_game(() => {
+    output = output_of(1619, ["", "c 14", ""])
+    expect output.contains("You bow to Kumo.")
+    expect output.contains("With 8 bowls eaten, the bid of 14 was too high.")
+    expect output.contains("Dry towels: you 4, Genzo 4, Kumo 3, Botan 4, Tetsu 4.")
+  })
+}
