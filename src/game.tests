@@ -255,3 +255,11 @@ test "at any point in a game, other secrets change neither a rival's move nor hi
     expect game.whims.next() == other.whims.next()
   }
 }
+
+// Returns a game in which it's the player's turn, just after a rival has opened with this bid.
+pub fn after_opening(amount: Total) -> Game {
+  var game = Game(0)
+  game.order.swap(1, game.your_view().seat)
+  _ = game.speak(amount, false, Manner { gesture: none, believed: none })
+  game
+}

@@ -100,6 +100,48 @@ test "whatever is typed, the game can be finished, and its lines fit a terminal"
   for line in lines.join("\n").lines() { expect line.size <= 80 }
 }
 
+// Returns the first number after this word in a prompt, or none if the word isn't there.
+fn number_after(word: Str, prompt: Str) -> Int? {
+  lowered = prompt.lower_ascii()
+  first_number(try lowered.cut_text(word).1)
+}
+
+// Reads the moves off the prompt as a newcomer would, and checks that each is played as he types
+// it.
+fn check_offered_moves(sitting: Session) {
+  prompt = sitting.prompt().join(" ")
+  (lowest, named) = (number_after("bid", prompt), number_after("challenge", prompt))
+  expect lowest is not none or named is not none
+  if lowest is some(amount) {
+    expect answer_of(sitting, "bid {amount}").has("You: \"At least {amount}.\"")
+  }
+
+  if named is some(amount) {
+    answer = answer_of(sitting, "challenge {amount}")
+    expect answer.any(line => line.ends_with("I doubt it was {amount}.\""))
+    expect answer == answer_of(sitting, "challenge")
+  }
+}
+
+test "each move that the prompt offers is accepted, whatever the last bid is" {
+  check_offered_moves(Session { play: game.after_opening(each(5..=25)), stage: :your_turn })
+}
+
+test "each move that the prompt offers is accepted, all through a game" (
+  seed: Int,
+  typed: [Typed; 8],
+) {
+  set_time_limit(120s)
+  var sitting = Session(seed)
+  while not sitting.has_ended() {
+    // The last two lines finish the round, whatever was drawn.
+    for line in ["", typed[sitting.play.past.size % typed.size].line, "c", "25"] {
+      if sitting.stage == :your_turn { check_offered_moves(sitting) }
+      if not sitting.has_ended() { _ = sitting.answer(line) }
+    }
+  }
+}
+
 // Plays on as the session should, and returns the narration of just those events.
 fn narrate_rivals(edit twin: Game) -> Lines {
   var lines: Lines = []
