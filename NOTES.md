@@ -11,8 +11,6 @@
 - **What is a "modest bid"?** The leaner's own bid, when it raises by just one or opens at 12 or less.
 - **How does the game end?** When anyone's last towel is wet. Whoever has the most dry ones wins, and
   a tie is shared. So there are always five in the ring.
-- **Should `challenge 15` be a command?** The prompt says "challenge 15", but only `challenge` or `c`
-  is accepted. The longer form gets advice and costs nothing. It could be accepted for the last bid.
 
 ## Rules that must always hold
 1. The seal never lies: each slide follows from the real bowls, places and leans.
@@ -24,6 +22,9 @@
 7. The wrestlers play well and stay courteous, whether they're winning or losing.
 8. Before a challenge, only the bids, the seal and the habits tell me anything of a rival's secrets.
 9. The win goes to whoever has the most dry towels, and never to the one who ran out.
+10. Each move that a prompt offers me is accepted when I type it as shown: `bid` with the lowest
+    number offered, or `challenge` with the number named.
+11. I never challenge a bid other than the one I named, and a refused challenge costs me nothing.
 
 ## Other rules that a player would notice
 - The habits: Genzo leans after a modest bid, and starts after no other. Kumo hiccups when he
@@ -37,4 +38,8 @@
 - A rival opens the first round, and the loser opens the next. The other seats are shuffled each
   round, so a short round may end before your turn.
 - The wrestler on the keel doesn't tip the floe, even if he's leaning.
+- A challenge that names any other number from 5 to 25, even an earlier bid, is told the last bid.
+  Before the round or its first bid, it's answered as a plain `challenge` is. A number outside 5 to
+  25 always gets the advice on that range.
+- A number is digits alone, in a challenge as in a bid, so `challenge -7` isn't understood.
 - The game waits for Enter before each round. The end of the input is the same as `quit`.

@@ -26,7 +26,8 @@ bowl for the rest of the round. After a challenge, every tip is shown again with
 |-|-|
 | `16` | bid that at least 16 bowls were eaten |
 | `16 lean` | bid, and secretly start to lean |
-| `challenge` or `c` | doubt the last bid |
+| `challenge`, `c` or `doubt` | doubt the last bid |
+| `challenge 15` | the same, but only if the last bid is 15 |
 | `think` or `t` | work out the total from the seal, supposing that no rival leans |
 | `think kumo 13` | the same, if Kumo leaned from his first bid, and so did whoever bid 13 |
 | `recall kumo` | list a rival's past bids, to spot his habit |
@@ -41,9 +42,10 @@ Each rival has a habit that's the same in every game. NOTES.md gives them away.
   leans, slides and gestures, and leaves earlier rounds as they were.
 - **Moves.** Bids only go up, and a lean starts with the leaner's own bid and at most once a round.
   On your turn, a bid that keeps those rules is accepted and recorded as you made it, and so is a
-  challenge once someone has bid. No move is made for you that you didn't type. A line that's
-  refused, or a command that isn't a move, such as `think`, leaves the game as it was. Reading your
-  line as a command is only tested.
+  challenge once someone has bid, if it names the last bid or none. You never challenge a bid other
+  than the one you named, and no move is made for you that you didn't type. A line that's refused,
+  or a command that isn't a move, such as `think`, leaves the game as it was. Reading your line as a
+  command is only tested.
 - **Towels.** Each wrestler has four, less one for each round in which he was wrong. An exact bid
   stands, and the loser opens the next round. The game counts as over just when someone has none,
   and its winners are just those with the most. Announcing that is only tested.
@@ -65,6 +67,8 @@ The proofs are about calls that return, so they don't rule out a crash.
 - **The printed text is true.** Whole games are read back, and each place, slide, habit, reveal and
   towel count is checked against the real round. Each possible final score is checked for who's
   named the winner.
+- **The prompt's moves work.** The lowest bid and the challenge that a prompt offers are read from
+  it and typed back, after each possible last bid and all through generated games.
 - **Nothing else leaks.** Through generated games, the hidden bowls and leans are swapped for others
   that fit, and neither a rival's move nor the answer to a line that makes no move may change. A
   move is answered with just its narration and the prompt.

@@ -5,7 +5,7 @@ import ./view { Total }
 
 pub type Command =
   | bid(amount: Total, starts_lean: Bool)
-  | challenge
+  | challenge(named: Total?)
   | think(List<Suspicion>)
   | recall(Rival)
   | help
@@ -23,7 +23,8 @@ pub fn parse(line: Str) -> Command {
   lowered = line.lower_ascii()
   words = lowered.words().list()
   match words {
-    ["challenge" | "c" | "doubt"] => :challenge
+    ["challenge" | "c" | "doubt"] => :challenge(none)
+    ["challenge" | "c" | "doubt", number] => :challenge(parse_total(number))
     ["think" | "t", ..] => :think(words[1..].map(word => parse_suspicion(word)))
     ["recall" | "r", name] => :recall(parse_rival(name))
     ["recall" | "r", ..] => fail Mistake.recall_without_rival
@@ -62,6 +63,19 @@ test "a bid can be written in several ways" {
   expect parse(each("12 lean", "LEAN 12", "bid 12 l")) == :bid(12, true)
 }
 
+test "a challenge may name one bid" {
+  word = each("challenge", "c", "doubt", " Doubt\t")
+  expect parse(word) == :challenge(none)
+  for amount in 5..=25 { expect parse("{word} {amount}") == :challenge(amount) }
+  for number in ["0", "4", "26", "99999999999999999999"] {
+    expect parse("{word} {number}") fails :impossible_total
+  }
+
+  for rest in ["genzo", "it", "15 lean", "15 15", "26 26", "15,", "-7", "12.5"] {
+    expect parse("{word} {rest}") fails :unknown
+  }
+}
+
 expect parse("think Genzo 12") == :think([:rival(:genzo), :bid(12)])
 expect parse("recall KUMO") == :recall(:kumo)
 expect parse("recall") fails :recall_without_rival
@@ -70,5 +84,5 @@ expect parse("think seal") fails :unknown_rival
 test "each mistake gets its own advice" {
   expect parse(each("4", "26", "99999999999999999999")) fails :impossible_total
   expect parse("lean") fails :lean_without_bid
-  expect parse(each("", "bid", "stew", "12 13", "12.5", "-7", "c 12", "ちゃんこ")) fails :unknown
+  expect parse(each("", "bid", "stew", "12 13", "12.5", "-7", "ちゃんこ")) fails :unknown
 }

@@ -202,13 +202,20 @@ spec fn Game.is_after_challenge(self, earlier: Game, record: Record) -> Bool {
     and @order[0] == record.loser()
 }
 
-// Makes the player's challenge.
-pub fn Game.challenge(edit self) -> Record {
+// Makes the player's challenge. He may name the bid that he means.
+pub fn Game.challenge(edit self, named: Total?) -> Record {
   require not @is_over() and @speaker() == :you
   claim if fails { identical(self, old self) }
-  claim fails == (old @round).bids.is_empty()
   claim if succeeds { @is_after_challenge(old self, result) }
   claim @whims == old @whims
+
+  // It's refused only if nobody has bid, or if he names anything but the last bid.
+  spec bids = (old @round).bids
+  claim succeeds == (bids.size > 0 and (named is none or named == bids[bids.size - 1].amount))
+
+  if named is some(amount) and @round.bids.last() is some(last) and amount != last.amount {
+    fail round.Refusal.not_the_last_bid(last.amount)
+  }
 
   @settle()
 }

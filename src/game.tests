@@ -17,7 +17,7 @@ fn Game.play_you(edit self, style: Style) {
   if wants_to_raise and seen.lowest_bid() is some(lowest) {
     _ = @bid(max(lowest, seen.bowls + 6), style == :always_raise and seen.lean is none)
   } else {
-    _ = @challenge()
+    _ = @challenge(none)
   }
 }
 

@@ -67,3 +67,55 @@ test "a challenge that names a false bid wins the round" with scenarios {
     expect output.contains("Dry towels: you 4, Genzo 4, Kumo 3, Botan 4, Tetsu 4.")
   })
 }
+
+// These are prompts of the game with seed 3.
+const first_pause: Str = "> Press Enter for round 1.\n"
+const first_turn: Str = "> You ate 5. Bid 16 or more, challenge 15, or think.\n"
+const your_opening: Str = "> You ate 4. Open with a bid from 5 to 25.\n"
+
+// Checks that, with seed 3, a line typed at this prompt adds just the advice and the prompt again
+// to the game that's played without it.
+fn check_refused(earlier: [Str], prompt: Str, line: Str, advice: Str, later: [Str]) {
+  plain = output_of(3, earlier + later)
+  expect plain.count(prompt) == 1
+  expect output_of(3, earlier + [line] + later)
+    == plain.replace(prompt, "{prompt}{advice}\n\n{prompt}")
+}
+
+test "a challenge that names another bid is told the last one" with scenarios {
+  with_game(() => {
+    refusal = "You can only challenge the last bid, which is 15.\n\n{first_turn}"
+    expect output_of(3, ["", "challenge 14", "challenge 16", "challenge 15"])
+      == output_of(3, ["", "challenge"]).replace(first_turn, "{first_turn}{refusal}{refusal}")
+  })
+}
+
+test "a challenge that names an impossible total gets the range, whenever it's typed"
+    with scenarios {
+  with_game(() => {
+    line = each("challenge 4", "c 26", "c 99999999999999999999")
+    advice = "Everyone ate from 1 to 5 bowls, so a bid is from 5 to 25."
+    check_refused([], first_pause, line, advice, [""])
+    check_refused([""], first_turn, line, advice, ["c"])
+    check_refused(["", "c", ""], your_opening, line, advice, ["12"])
+  })
+}
+
+test "a challenge that names a bid too early is answered as a plain one is" with scenarios {
+  with_game(() => {
+    line = each("challenge 15", "challenge")
+    check_refused([], first_pause, line, "The round hasn't begun yet.", [""])
+
+    // The next round's opening shows that no towel was lost for it.
+    advice = "Nobody has bid yet. It's your honor to open."
+    check_refused(["", "c", ""], your_opening, line, advice, ["5", "c", ""])
+    expect output_of(3, ["", "c", "", line]).contains("Dry towels: you 3,")
+  })
+}
+
+test "a challenge followed by anything but one number isn't understood" with scenarios {
+  with_game(() => {
+    line = each("challenge genzo", "challenge 15 lean", "c 15 15")
+    check_refused([""], first_turn, line, `Type a number to bid, "challenge", or "help".`, ["c"])
+  })
+}

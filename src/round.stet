@@ -17,7 +17,7 @@ pub data Reveal { bowls: [Bowls; ring_size], leans: [Lean; ring_size], bids: Bid
 
 pub type Bids = List<Bid> where it.size > 0
 
-pub type Refusal = too_low(Total) | already_leaning | nothing_to_challenge
+pub type Refusal = too_low(Total) | already_leaning | nothing_to_challenge | not_the_last_bid(Total)
 
 // The slide that the rules call for. It shares no code with the floe, which it checks.
 pub spec fn true_slide(bowls: [Bowls; 5], leans: [Lean; 5], turn: Int) -> Int {

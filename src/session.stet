@@ -60,7 +60,7 @@ pub fn Session.answer(edit self, line: Str) -> Lines {
   }
 
   // Nor does a command that isn't a move.
-  claim if commands.parse(line) returns command and command is not (:bid(_, _) | :challenge) {
+  claim if commands.parse(line) returns command and command is not (:bid(_, _) | :challenge(_)) {
     identical(@play, old @play)
   }
 
@@ -74,7 +74,16 @@ pub fn Session.answer(edit self, line: Str) -> Lines {
     commands.parse(line) returns command and command == :bid(amount, starts_lean)
   }
 
-  claim before Game.challenge(_) { commands.parse(line) returns :challenge }
+  claim before Game.challenge(_, named) {
+    commands.parse(line) returns command and command == :challenge(named)
+  }
+
+  // If he names a bid to challenge, either that's the bid that's settled or nothing happens.
+  claim if commands.parse(line) returns command and command is :challenge(some(amount)) {
+    (identical(@play, old @play) and @stage == old @stage)
+      or (@play.past.size == (old @play).past.size + 1
+        and @play.past[(old @play).past.size].secrets.last_amount() == amount)
+  }
 
   var lines = @obey(commands.parse(line)) catch problem {
     match problem {
@@ -96,6 +105,7 @@ fn advice(refusal: round.Refusal) -> Text {
     :too_low(last) => "The bid is already {last}. Go higher, or challenge it."
     :already_leaning => "You're already leaning, and will be until the round ends. Just bid."
     :nothing_to_challenge => "Nobody has bid yet. It's your honor to open."
+    :not_the_last_bid(last) => "You can only challenge the last bid, which is {last}."
   }
 }
 
@@ -104,18 +114,18 @@ fn Session.obey(edit self, command: Command) -> Lines {
   claim if fails { identical(self, old self) }
 
   // Only a move made during a round changes the game, and only `quit` ends it early.
-  claim if command is not (:bid(_, _) | :challenge) or old @stage == :before_round {
+  claim if command is not (:bid(_, _) | :challenge(_)) or old @stage == :before_round {
     identical(@play, old @play) and @stage == if command == :quit { :ended } else { old @stage }
   }
 
   // On the player's turn, his move goes to the game once, and only the game may refuse it.
   claim before Game.bid(_, amount, starts_lean) { command == :bid(amount, starts_lean) }
-  claim before Game.challenge(_) { command == :challenge }
+  claim before Game.challenge(_, named) { command == :challenge(named) }
   claim if old @stage == :your_turn and command is :bid(_, _) {
     Game.bid.calls.size == 1 and succeeds == (Game.bid returned _)
   }
 
-  claim if old @stage == :your_turn and command == :challenge {
+  claim if old @stage == :your_turn and command is :challenge(_) {
     Game.challenge.calls.size == 1 and succeeds == (Game.challenge returned _)
   }
 
@@ -132,7 +142,7 @@ fn Session.obey(edit self, command: Command) -> Lines {
     :help => ["", "{rules}"]
     :recall(rival) => recollection.recall(@play.past, rival)
     :quit => @leave()
-    :bid(_, _) | :challenge | :think(_) if @stage == :before_round => [
+    :bid(_, _) | :challenge(_) | :think(_) if @stage == :before_round => [
       "The round hasn't begun yet.",
     ]
     :bid(amount, starts_lean) => {
@@ -143,7 +153,7 @@ fn Session.obey(edit self, command: Command) -> Lines {
     }
     :think(suspicions) => thinking.think(@play.order, @play.your_view(), suspicions)
     // allow(slow-guard): it looks at five towel counts.
-    :challenge => @finish_round(@play.challenge())
+    :challenge(named) => @finish_round(@play.challenge(named))
   }
 }
 

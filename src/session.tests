@@ -67,9 +67,22 @@ test "the prompt offers just the moves that are left" {
   expect turn_prompt(seen) == "> You ate 2, and you're leaning. All you can do is challenge 25."
 }
 
+test "a challenge of any bid but the last is refused, and changes nothing" {
+  last = each(5..=25)
+  start = Session { play: game.after_opening(last), stage: :your_turn }
+  var sitting = copy start
+  for named in 5..=25 {
+    if named == last { continue }
+    expect sitting.answer("challenge {named}")
+      == ["You can only challenge the last bid, which is {last}."] + start.prompt()
+  }
+
+  expect rest_of_game(sitting) == rest_of_game(start)
+}
+
 test "a move between rounds isn't played blind" {
   var sitting = Session(1)
-  expect sitting.answer(each("12", "c"))
+  expect sitting.answer(each("12", "c", "challenge 15"))
     == ["The round hasn't begun yet.", "", "> Press Enter for round 1."]
   expect rest_of_game(sitting) == rest_of_game(Session(1))
 }
@@ -179,7 +192,7 @@ test "a move is played as typed, and answered with just its narration and the pr
     (line, due): (Text, Lines) = if sitting.stage == :before_round {
       ("", narration.round_opening(twin) + narrate_rivals(edit twin))
     } else if not seen.bids.is_empty() and (choice.step == 0 or amount > 25) {
-      record = twin.challenge()
+      record = twin.challenge(none)
       ("c", narrate_challenge(twin, record))
     } else {
       leans = choice.leans and seen.lean is none
@@ -206,6 +219,10 @@ test "a line that makes no move gets the same answer whatever is hidden" (seed: 
       "think", "think genzo", "think 13", "recall kumo", "help", "stew", "26", "quit",
     ]
     if seen.bids.last() is some(last) { lines.push("{last.amount}") } else { lines.push("c") }
+    for named in 4..=26 {
+      if seen.bids.last()?.amount != named { lines.push("c {named}") }
+    }
+
     if seen.lean is not none { lines.push("25 lean") }
     for line in lines { expect answer_of(sitting, line) == answer_of(other, line) }
 
