@@ -1,22 +1,13 @@
 # Notes
 
 ## Open questions about the spec
-- **What is "truthful"?** A rival who hiccuped whenever his bid was really true would be peeking. So
-  Kumo hiccups when he believes his bid: he puts its chance at a half or better. He can be wrong,
-  and about one hiccup in five is on a false bid.
-- **Must a habit be learnable in one game?** In about a third of games Kumo never bluffs, so he
-  hiccups on every bid, and the player can't yet see what it means. He could be made to bluff more.
-- **How long is a lean?** One rival "always" leans after a modest bid, yet a lean comes "once a
-  round". So a lean starts with one of your own bids, and is held until the round ends.
-- **What is a "modest bid"?** The leaner's own bid, when it raises by just one or opens at 12 or less.
-- **How does the game end?** When anyone's last towel is wet. Whoever has the most dry ones wins, and
-  a tie is shared. So there are always five in the ring.
+None.
 
 ## Rules that must always hold
 1. The seal never lies: each slide follows from the real bowls, places and leans.
 2. After a challenge I'm shown every bowl, place and lean, just as they were.
 3. Rivals never peek: they know their own lunch and lean, and what everyone has seen.
-4. A rival's habit never fails and never changes, so I can learn it.
+4. A rival's habit never fails and never changes, so I can learn it over several games.
 5. Whoever was wrong about the bid loses one towel, and nobody else loses any.
 6. Bids only go up, nobody leans twice in a round, and a line that's refused costs me nothing.
 7. The wrestlers play well and stay courteous, whether they're winning or losing.
@@ -30,13 +21,20 @@
 - The habits: Genzo leans after a modest bid, and starts after no other. Kumo hiccups when he
   believes his bid. Botan pats his belly as he bids if he ate 4 or 5 bowls. Tetsu hums as he bids
   whenever he's leaning.
+- Kumo is "truthful" when he believes his bid: he puts its chance at a half or better. He may be
+  wrong, so a hiccup can come with a false bid.
+- A habit needn't be learnable within each game. Kumo may go a whole game without a bluff.
+- A modest bid raises by one, or opens at 12 or less.
+- A lean starts with one of the leaner's own bids, and is held until the round ends.
 - Tetsu starts to lean on half his chances. Kumo and Botan do on half their bluffs, with no sign.
 - Rivals don't read each other's gestures. They do give bids some credit, and remember who has
   leaned in this game.
 - A rival may jump to any bid that he gives a fair chance, even 25, when a lower one would be safer.
 - After a challenge, rivals also own up to the bids that they didn't believe.
 - A rival opens the first round, and the loser opens the next. The other seats are shuffled each
-  round, so a short round may end before your turn.
+  round.
+- A short round may end before your turn.
+- The game ends when anyone's last towel is wet, and a tie for the most dry ones is a shared win.
 - The wrestler on the keel doesn't tip the floe, even if he's leaning.
 - A challenge that names any other number from 5 to 25, even an earlier bid, is told the last bid.
   Before the round or its first bid, it's answered as a plain `challenge` is. A number outside 5 to
