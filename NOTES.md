@@ -5,17 +5,21 @@ None.
 
 ## Rules that must always hold
 1. The seal never lies: each slide follows from the real bowls, places and leans.
-2. After a challenge I'm shown every bowl, place and lean, just as they were.
+2. After a challenge or a call I'm shown every bowl, place and lean, just as they were.
 3. Rivals never peek: they know their own lunch and lean, and what everyone has seen.
 4. A rival's habit never fails and never changes, so I can learn it over several games.
-5. Whoever was wrong about the bid loses one towel, and nobody else loses any.
+5. My towels, like everyone's, are four, plus my right calls, less my dunkings. I'm dunked only for
+   my own false bid, wrong challenge or wrong call.
 6. Bids only go up, nobody leans twice in a round, and a line that's refused costs me nothing.
 7. The wrestlers play well and stay courteous, whether they're winning or losing.
-8. Before a challenge, only the bids, the seal and the habits tell me anything of a rival's secrets.
+8. Until a round ends, only the bids, the seal and the habits tell me anything of a rival's secrets.
 9. The win goes to whoever has the most dry towels, and never to the one who ran out.
 10. Each move that a prompt offers me is accepted when I type it as shown: `bid` with the lowest
-    number offered, or `challenge` with the number named.
+    number offered, `challenge` with the number named, or `exactly` with any number offered.
 11. I never challenge a bid other than the one I named, and a refused challenge costs me nothing.
+12. Plain `think any` always includes the real total and everyone's real bowls. Neither `think` nor
+    a rival's call draws on anyone else's secrets.
+13. No game goes past round 15.
 
 ## Other rules that a player would notice
 - The habits: Genzo leans after a modest bid, and starts after no other. Kumo hiccups when he
@@ -30,14 +34,26 @@ None.
 - Rivals don't read each other's gestures. They do give bids some credit, and remember who has
   leaned in this game.
 - A rival may jump to any bid that he gives a fair chance, even 25, when a lower one would be safer.
-- After a challenge, rivals also own up to the bids that they didn't believe.
-- A rival opens the first round, and the loser opens the next. The other seats are shuffled each
-  round.
+- After any bid, even 25, the rival whose turn it is calls just when his odds give one total three
+  chances in four or better, and he names that total.
+- After a challenge or a call, rivals also own up to the bids that they didn't believe.
+- A call takes no lean, shows no gesture and doesn't move the ring. The bids of a called round count
+  in `recall` and in what rivals remember of leans. The call itself isn't a bid, and doesn't.
+- A rival opens the first round. Whoever got wet opens the next, or the caller if nobody did. The
+  other seats are shuffled each round.
 - A short round may end before your turn.
-- The game ends when anyone's last towel is wet, and a tie for the most dry ones is a shared win.
+- The game ends when anyone's last towel is wet, or after round 15. If nobody ran out, nobody is
+  said to have. A tie for the most dry towels is a shared win.
 - The wrestler on the keel doesn't tip the floe, even if he's leaning.
 - A challenge that names any other number from 5 to 25, even an earlier bid, is told the last bid.
   Before the round or its first bid, it's answered as a plain `challenge` is. A number outside 5 to
   25 always gets the advice on that range.
-- A number is digits alone, in a challenge as in a bid, so `challenge -7` isn't understood.
+- A call before the round or its first bid, or outside 5 to 25, is refused as a challenge is. A call
+  with anything but one number is asked to name the total, whenever it's typed.
+- A number is digits alone, so `challenge -7` isn't understood, `x -7` is asked to name the total,
+  and `think botan=+4` gets the advice on bowls.
+- In `think any`, a rival whom I suspect has leaned from just the bid that I suspect. Each lunch
+  counts once.
+- In `think`, a limit's name is checked before its bowls, and its rival needn't have bid. With `any`
+  or a limit, if no lunch fits, it says "Nothing fits all of that." and suggests no suspicions.
 - The game waits for Enter before each round. The end of the input is the same as `quit`.
