@@ -26,7 +26,7 @@ bowl for the rest of the round. After a challenge, every tip is shown again with
 |-|-|
 | `16` | bid that at least 16 bowls were eaten |
 | `16 lean` | bid, and secretly start to lean |
-| `challenge`, `c` or `doubt` | doubt the last bid |
+| `challenge`, `c` or `doubt` | doubt the last bid, with or without `it` after the word |
 | `challenge 15` | the same, but only if the last bid is 15 |
 | `think` or `t` | work out the total from the seal, supposing that no rival leans |
 | `think kumo 13` | the same, if Kumo leaned from his first bid, and so did whoever bid 13 |

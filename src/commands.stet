@@ -23,7 +23,7 @@ pub fn parse(line: Str) -> Command {
   lowered = line.lower_ascii()
   words = lowered.words().list()
   match words {
-    ["challenge" | "c" | "doubt"] => :challenge(none)
+    ["challenge" | "c" | "doubt"] | ["challenge" | "c" | "doubt", "it"] => :challenge(none)
     ["challenge" | "c" | "doubt", number] => :challenge(parse_total(number))
     ["think" | "t", ..] => :think(words[1..].map(word => parse_suspicion(word)))
     ["recall" | "r", name] => :recall(parse_rival(name))
@@ -65,13 +65,15 @@ test "a bid can be written in several ways" {
 
 test "a challenge may name one bid" {
   word = each("challenge", "c", "doubt", " Doubt\t")
-  expect parse(word) == :challenge(none)
+  expect parse("{word}{each("", " it", " IT ")}") == :challenge(none)
   for amount in 5..=25 { expect parse("{word} {amount}") == :challenge(amount) }
   for number in ["0", "4", "26", "99999999999999999999"] {
     expect parse("{word} {number}") fails :impossible_total
   }
 
-  for rest in ["genzo", "it", "15 lean", "15 15", "26 26", "15,", "-7", "12.5"] {
+  for rest in [
+    "genzo", "it 15", "15 it", "it it", "15 lean", "15 15", "26 26", "15,", "-7", "12.5",
+  ] {
     expect parse("{word} {rest}") fails :unknown
   }
 }

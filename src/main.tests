@@ -119,3 +119,11 @@ test "a challenge followed by anything but one number isn't understood" with sce
     check_refused([""], first_turn, line, `Type a number to bid, "challenge", or "help".`, ["c"])
   })
 }
+
+test "the advice to challenge it can be typed back" with scenarios {
+  with_game(() => {
+    output = output_of(3, ["", "12", each("challenge it", "c it", "doubt it")])
+    expect output.contains("Go higher, or challenge it.")
+    expect output == output_of(3, ["", "12", "challenge"])
+  })
+}

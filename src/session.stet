@@ -23,7 +23,7 @@ const rules = """
 
     12             bid that at least 12 bowls were eaten
     12 lean        bid, and secretly start to lean
-    challenge (c)  doubt the last bid
+    challenge (c)  doubt the last bid ("challenge it" does too)
     think (t)      work out the total from the seal, if no rival is leaning
     think kumo 14  the same, if Kumo leaned from his first bid, and so did
                    whoever bid 14
