@@ -11,7 +11,7 @@ that reads and prints whole lines.
 ## How to play
 Everyone ate 1 to 5 bowls, and you know only your own. In turn, bid that *at least* so many were
 eaten in all, or challenge the last bid. Whoever is wrong goes into the sea and uses one of four
-towels. When someone runs out, the driest wrestler wins.
+towels. When someone runs out, or after round 15, the driest wrestler wins. A tie is shared.
 
 After each bid the ring circles, and the seal slides toward the heavier pair, a foot for each bowl:
 

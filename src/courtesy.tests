@@ -77,6 +77,9 @@ test "the endings have been proofread, whoever wins" {
       expect unproofread(ending.join("\n")) == []
     }
   }
+
+  nobody_soaked = game.after_losses(List.filled_by(15, at => everyone[at % 5]))
+  expect unproofread(narration.ending(nobody_soaked).join("\n")) == []
 }
 
 test "all that's said in a game has been proofread, and every loser bows" (

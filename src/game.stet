@@ -1,4 +1,4 @@
-// A whole game: round after round, until someone has no dry towel left.
+// A whole game: round after round, until someone has no dry towel left or the last round is over.
 import random { Rng }
 import ./floe { Seat, ring_size }
 import ./reckoning { LeanRates, Lunch }
@@ -8,6 +8,7 @@ import ./stable { Gesture, Wrestler, everyone }
 import ./view { Bid, Total, View }
 
 pub const starting_towels = 4
+const last_round = 15
 
 pub type Towels = Int where 0 <= it <= starting_towels
 
@@ -52,6 +53,9 @@ pub type Game {
   claim every at in 0..5 {
     @towels[at] == 4 - @past.count(record => record.loser() == everyone[at])
   }
+  // No game goes past round 15.
+  claim @past.size <= 15
+  claim if @past.size == 15 { @round.bids.is_empty() }
   // Everyone has a seat, and each bid has its manner.
   claim every wrestler: Wrestler { @order.has(wrestler) }
   claim @manners.size == @round.bids.size
@@ -101,9 +105,9 @@ pub fn Game.towels_of(self, wrestler: Wrestler) -> Towels {
 }
 
 pub fn Game.is_over(self) -> Bool {
-  claim result == any wrestler in everyone { @towels_of(wrestler) == 0 }
+  claim result == (@past.size == 15 or any wrestler in everyone { @towels_of(wrestler) == 0 })
 
-  @towels.has(0)
+  @past.size == last_round or @towels.has(0)
 }
 
 pub fn Game.speaker(self) -> Wrestler { @order[@round.speaker()] }
@@ -182,6 +186,8 @@ pub fn Game.bid(edit self, amount: Total, starts_lean: Bool) -> Spoken {
 }
 
 fn Game.speak(edit self, amount: Total, starts_lean: Bool, manner: Manner) -> Spoken {
+  require @past.size < last_round
+
   turn = @round.bids.size
   @round.bid(amount, starts_lean)
   @manners.push(manner)

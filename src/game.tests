@@ -63,12 +63,13 @@ fn finished(seed: Int, style: Style) -> Game {
   game
 }
 
-test "a game ends when someone runs out, and each lost round cost one towel" (
+test "a game ends when someone runs out or after round 15, and each lost round cost one towel" (
   seed: u8,
   style: Style,
 ) {
   game = finished(seed, style)
-  expect everyone.count(wrestler => game.towels_of(wrestler) == 0) == 1
+  ran_out = everyone.count(wrestler => game.towels_of(wrestler) == 0)
+  expect (ran_out == 1 and game.past.size <= 15) or (ran_out == 0 and game.past.size == 15)
   for wrestler in everyone {
     towels = game.towels_of(wrestler)
     expect towels == 4 - game.past.count(record => record.loser() == wrestler)
@@ -260,6 +261,15 @@ test "at any point in a game, other secrets change neither a rival's move nor hi
 pub fn after_opening(amount: Total) -> Game {
   var game = Game(0)
   game.order.swap(1, game.your_view().seat)
+  _ = game.speak(amount, false, Manner { gesture: none, believed: none })
+  game
+}
+
+// Has Genzo open the round with this bid, on a lunch of 15 bowls, with the player to speak next.
+pub fn opened_by_genzo(take game: Game, amount: Total) -> Game {
+  game.order = everyone
+  game.order.swap(0, 1)
+  game.round = Round([3; 5])
   _ = game.speak(amount, false, Manner { gesture: none, believed: none })
   game
 }

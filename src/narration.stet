@@ -187,11 +187,11 @@ fn dunking(loser: Wrestler, pick: Size) -> Lines {
 }
 
 pub fn ending(play: Game) -> Lines {
-  soaked = match everyone.first_where(wrestler => play.towels_of(wrestler) == 0)
-      else panic("the game is over") {
-    :you => "That was your last dry towel. The others wrap you in their robes, and hand you the pot to wash."
-    :rival(rival) =>
+  reason = match everyone.first_where(wrestler => play.towels_of(wrestler) == 0) {
+    some(:you) => "That was your last dry towel. The others wrap you in their robes, and hand you the pot to wash."
+    some(:rival(rival)) =>
       "That was {rival.title}'s last dry towel. He asks for the honor of washing the pot."
+    none => "After {play.past.size} rounds, everyone still has a dry towel to wave at the boat."
   }
 
   winners = play.driest()
@@ -205,7 +205,7 @@ pub fn ending(play: Game) -> Lines {
   }
 
   ["", "--- A fishing boat appears ".pad_end(page_width, '-'), towel_count(play)]
-    + wrapped(soaked)
+    + wrapped(reason)
     + wrapped(outcome)
     + ["The seal wakes, looks at you all, and goes to find some lunch."]
 }

@@ -60,26 +60,36 @@ fn ending_with(towels: [Int; 5]) -> Text {
   ending(game.after_losses(losers)).join(" ")
 }
 
-test "every possible ending gives the win to the driest, and the pot to whoever ran out" {
+fn check_ending(towels: [Int; 5], reason: Str) {
+  text = ending_with(towels)
+  counts = positions.map(at => "{names[at]} {towels[at]}")
+  expect text.contains("Dry towels: {counts.join(", ")}. {reason}")
+  expect text.contains("last dry towel") == towels.has(0)
+
+  winners = positions.filter(at => towels[at] == towels.max()).map(at => "{names[at]}")
+  announcements = [
+    "You are the driest, and you win!",
+    "You share the win! The driest are {listed(winners)}, and the last ladle",
+    "The win and the last ladle of stew go to {listed(winners)}.",
+  ]
+
+  due = if winners == ["you"] { 0 } else if winners.has("you") { 1 } else { 2 }
+  for at, announcement in announcements { expect text.contains(announcement) == (at == due) }
+  expect text.count(" win") == 1
+}
+
+test "when someone runs out, the win goes to the driest, and the pot to him" {
   soaked = each(0..5)
-  for code in 0..256 {
+  owner = if soaked == 0 { "your" } else { "{names[soaked]}'s" }
+
+  // Code 0 leaves the others one towel each, which would take 16 rounds.
+  for code in 1..256 {
     var towels = [0; 5]
     for step, unit in [1, 4, 16, 64] { towels[(soaked + 1 + step) % 5] = 1 + code / unit % 4 }
-    text = ending_with(towels)
-
-    counts = positions.map(at => "{names[at]} {towels[at]}")
-    owner = if soaked == 0 { "your" } else { "{names[soaked]}'s" }
-    expect text.contains("Dry towels: {counts.join(", ")}. That was {owner} last dry towel.")
-
-    winners = positions.filter(at => towels[at] == towels.max()).map(at => "{names[at]}")
-    announcements = [
-      "You are the driest, and you win!",
-      "You share the win! The driest are {listed(winners)}, and the last ladle",
-      "The win and the last ladle of stew go to {listed(winners)}.",
-    ]
-
-    due = if winners == ["you"] { 0 } else if winners.has("you") { 1 } else { 2 }
-    for at, announcement in announcements { expect text.contains(announcement) == (at == due) }
-    expect text.count(" win") == 1
+    check_ending(towels, "That was {owner} last dry towel.")
   }
+}
+
+test "when nobody runs out, the win goes to the driest after round 15" {
+  check_ending([1; 5], "After 15 rounds, everyone still has a dry towel")
 }

@@ -11,7 +11,7 @@ const rules = """
   Everyone ate from 1 to 5 bowls, and you know only your own. In turn, bid that
   AT LEAST so many were eaten in all, higher each time, or challenge the last
   bid. Whoever is wrong goes into the sea, and uses up a towel. When someone's
-  towels run out, the driest wrestler wins.
+  towels run out, or after round 15, the driest wrestler wins. A tie is shared.
 
   After each bid the ring circles one place, and the floe rocks on its keel. You
   all weighed the same before lunch, so the sleeping seal slides toward the

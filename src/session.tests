@@ -14,8 +14,8 @@ fn at_your_turn(seed: Int) -> Session {
 fn rest_of_game(take sitting: Session) -> Lines {
   var lines: Lines = []
 
-  // Sixteen rounds are the most that the towels allow.
-  for _ in 0..16 {
+  // Each pass finishes at least one round.
+  for _ in 0..15 {
     for line in ["", "c", "25"] {
       if not sitting.has_ended() { lines += sitting.answer(line) }
     }
@@ -85,6 +85,21 @@ test "a move between rounds isn't played blind" {
   expect sitting.answer(each("12", "c", "challenge 15"))
     == ["The round hasn't begun yet.", "", "> Press Enter for round 1."]
   expect rest_of_game(sitting) == rest_of_game(Session(1))
+}
+
+test "the boat comes after round 15, whether or not that takes a last towel" {
+  // After 14 rounds, Genzo has two towels and the rest have one.
+  losers = List.filled_by(14, at => stable.everyone[(at + 2) % 5])
+  (amount, due) = each(
+    (25, "you 1, Genzo 1, Kumo 1, Botan 1, Tetsu 1. After 15 rounds, everyone still has"),
+    (5, "you 0, Genzo 2, Kumo 1, Botan 1, Tetsu 1. That was your last dry towel."),
+  )
+
+  play = game.opened_by_genzo(game.after_losses(losers), amount)
+  var sitting = Session { play, stage: :your_turn }
+  text = sitting.answer("c").join(" ")
+  expect text.contains("A fishing boat appears") and text.contains("Dry towels: {due}")
+  expect sitting.has_ended() and not text.contains("Press Enter")
 }
 
 table Typed | line: Str {

@@ -1,4 +1,4 @@
-a admire all already and apologies appears are asks at ate away back backward be begun being
+a admire after all already and apologies appears are asks at ate away back backward be begun being
 believed bell belly bent bid bluffing boat boom botan botan's bout bow bowl bowls bows by can
 ceremony challenge circles come correctly crouch crunch divided do driest dry ease east eaten edge
 eight ends enter every everyone excusing far feet fewer find fishing flawless floe folded foot for
@@ -7,8 +7,8 @@ haul he herring hiccups high higher him himself his holds honor hums iceberg in 
 keel ker kind knees kumo kumo's ladle last launched leaned leaning leaving length level lies like
 looks lovely low lunch made moment more nobody notes of off on one open or order others out outward
 past pats pausing pip plip ploosh plop plunk pot press quietly rainbow rains raises ring ripple
-rivals robes round sea seal secretly serve share skid skids skips slides slow small snores softly
-some speaking splash splish sploosh splosh stands stew stone straight superb temple tetsu tetsu's
-thanks that the their they think thoom through thunk tide to toes too toward towel towels turn twice
-until very view wakes was wash washing water way weight west while whoomph will win with wrap
-wrestlers yet you you're your
+rivals robes round rounds sea seal secretly serve share skid skids skips slides slow small snores
+softly some speaking splash splish sploosh splosh stands stew still stone straight superb temple
+tetsu tetsu's thanks that the their they think thoom through thunk tide to toes too toward towel
+towels turn twice until very view wakes was wash washing water wave way weight west while whoomph
+will win with wrap wrestlers yet you you're your
