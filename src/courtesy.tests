@@ -52,6 +52,8 @@ test "a rival says just his proofread lines" {
       for line in [
         voices.bid(rival, amount, pick),
         voices.challenge(rival, amount, pick),
+        voices.call(rival, amount, pick),
+        voices.towel(rival, pick),
         voices.thanks(rival, pick),
       ] {
         said.add("{rival.title}: {without_amount(line)}")

@@ -3,14 +3,14 @@ import random { Rng }
 import ./floe { Seat, ring_size }
 import ./reckoning { LeanRates, Lunch }
 import ./rivals { Raise }
-import ./round { Reveal, Round }
+import ./round { Closing, Reveal, Round }
 import ./stable { Gesture, Wrestler, everyone }
 import ./view { Bid, Total, View }
 
 pub const starting_towels = 4
 const last_round = 15
 
-pub type Towels = Int where 0 <= it <= starting_towels
+pub type Towels = Int where 0 <= it
 
 // Who has each seat.
 pub type Order = [Wrestler; ring_size]
@@ -21,21 +21,47 @@ pub data Manner { gesture: Gesture?, believed: Bool? }
 // A finished round, with a manner for each bid.
 pub data Record { order: Order, secrets: Reveal, manners: List<Manner> }
 
-pub fn Record.loser(self) -> Wrestler {
-  // It's the challenger if the bid was met, and otherwise the bidder.
+// Returns who went into the sea, if anyone did.
+pub fn Record.loser(self) -> Wrestler? {
+  spec eaten = @secrets.bowls.sum()
   spec bids = @secrets.bids
-  claim result
-    == @order[
-      (bids.size - if @secrets.bowls.sum() >= bids[bids.size - 1].amount { 0 } else { 1 }) % 5
-    ]
+  spec is_bid_false = eaten < bids[bids.size - 1].amount
+  spec bidder = @order[(bids.size - 1) % 5]
+  spec closer = @order[bids.size % 5]
+  claim match @secrets.closing {
+    :challenge => result == if is_bid_false { bidder } else { closer }
+    :call(named) if named != eaten => result == closer
+    :call(_) => if is_bid_false { result == bidder } else { result is none }
+  }
 
-  @order[@secrets.loser()]
+  // Nobody is dunked but for his own false bid, wrong challenge or wrong call.
+  claim if result is some(wet) {
+    (wet == bidder and is_bid_false)
+      or (wet == closer and @secrets.closing == :challenge and not is_bid_false)
+      or (wet == closer and @secrets.closing is :call(named) and named != eaten)
+  }
+
+  @order[try @secrets.loser()]
 }
+
+// Returns who won a fresh towel, if anyone did.
+pub fn Record.right_caller(self) -> Wrestler? {
+  claim if @secrets.closing is :call(named) and named == @secrets.bowls.sum() {
+    result == @order[@secrets.bids.size % 5]
+  } else {
+    result is none
+  }
+
+  if @secrets.is_right_call() { @closer() } else { none }
+}
+
+// Returns who challenged or called.
+pub fn Record.closer(self) -> Wrestler { @order[@secrets.closer()] }
 
 // A bid as everyone saw it.
 pub data Spoken { turn: Size, bid: Bid, gesture: Gesture? }
 
-pub type Event = spoke(Spoken) | challenged(Record)
+pub type Event = spoke(Spoken) | closed(Record)
 
 pub type Game {
   towels: [Towels; ring_size],
@@ -47,18 +73,20 @@ pub type Game {
   deals: Rng,
   whims: Rng,
 }
-  // One towel gets wet in each round, and at no other time.
-  claim @towels[0] + @towels[1] + @towels[2] + @towels[3] + @towels[4] + @past.size == 20
-  // Each wrestler has wet a towel for each round that he lost, and no others.
-  claim every at in 0..5 {
-    @towels[at] == 4 - @past.count(record => record.loser() == everyone[at])
-  }
+  // Each wrestler has four towels, plus his right calls, less his dunkings.
+  claim every at in 0..5 { @towels[at] == towels_due(@past, everyone[at]) }
   // No game goes past round 15.
   claim @past.size <= 15
   claim if @past.size == 15 { @round.bids.is_empty() }
   // Everyone has a seat, and each bid has its manner.
   claim every wrestler: Wrestler { @order.has(wrestler) }
   claim @manners.size == @round.bids.size
+
+spec fn towels_due(past: [Record], wrestler: Wrestler) -> Int {
+  4
+    + past.count(record => record.right_caller() == wrestler)
+    - past.count(record => record.loser() == wrestler)
+}
 
 pub fn Game.new(seed: Int) -> Game {
   claim result.past.is_empty() and result.round.bids.is_empty() and result.order[0] != :you
@@ -99,7 +127,7 @@ fn shuffled_ring(opener: Wrestler, edit deals: Rng) -> Order {
 }
 
 pub fn Game.towels_of(self, wrestler: Wrestler) -> Towels {
-  claim result == 4 - @past.count(record => record.loser() == wrestler)
+  claim result == towels_due(@past, wrestler)
 
   @towels[wrestler.index()]
 }
@@ -194,9 +222,11 @@ fn Game.speak(edit self, amount: Total, starts_lean: Bool, manner: Manner) -> Sp
   Spoken { turn, bid: @round.bids[turn], gesture: manner.gesture }
 }
 
-// True if the round was challenged, `record` tells it as it was, and its loser is to open the next.
-spec fn Game.is_after_challenge(self, earlier: Game, record: Record) -> Bool {
+// True if the round was closed in this way, `record` tells it as it was, and whoever got wet, or
+// else the caller, is to open the next.
+spec fn Game.is_after_closing(self, earlier: Game, closing: Closing, record: Record) -> Bool {
   record.order == earlier.order
+    and record.secrets.closing == closing
     and record.secrets.bids == earlier.round.bids
     and record.manners == earlier.manners
     and every seat in 0..5 {
@@ -205,14 +235,14 @@ spec fn Game.is_after_challenge(self, earlier: Game, record: Record) -> Bool {
     }
     and @past == earlier.past + [record]
     and @round.bids.is_empty()
-    and @order[0] == record.loser()
+    and @order[0] == (record.loser() else earlier.order[earlier.round.bids.size % 5])
 }
 
 // Makes the player's challenge. He may name the bid that he means.
 pub fn Game.challenge(edit self, named: Total?) -> Record {
   require not @is_over() and @speaker() == :you
   claim if fails { identical(self, old self) }
-  claim if succeeds { @is_after_challenge(old self, result) }
+  claim if succeeds { @is_after_closing(old self, :challenge, result) }
   claim @whims == old @whims
 
   // It's refused only if nobody has bid, or if he names anything but the last bid.
@@ -223,35 +253,37 @@ pub fn Game.challenge(edit self, named: Total?) -> Record {
     fail round.Refusal.not_the_last_bid(last.amount)
   }
 
-  @settle()
+  @settle(:challenge)
 }
 
-// Has the speaker challenge, sends the loser into the sea, and deals the next round for him to
-// open.
-fn Game.settle(edit self) -> Record {
+// Has the speaker close the round, gives and takes its towels, and deals the next.
+fn Game.settle(edit self, closing: Closing) -> Record {
   require not @is_over()
   claim if fails { identical(self, old self) }
   claim fails == (old @round).bids.is_empty()
-  claim if succeeds { @is_after_challenge(old self, result) }
+  claim if succeeds { @is_after_closing(old self, closing, result) }
 
   // The next lunch doesn't reach the rivals through their random numbers.
   claim @whims == old @whims
   claim if succeeds {
-    result.order == old @order and result.secrets == (old @round).challenge()
+    result.order == old @order and result.secrets == (old @round).close(closing)
   }
 
   claim if succeeds {
     every wrestler: Wrestler {
       @towels_of(wrestler)
-        == (old self).towels_of(wrestler) - if wrestler == result.loser() { 1 } else { 0 }
+        == (old self).towels_of(wrestler)
+          + (if wrestler == result.right_caller() { 1 } else { 0 })
+          - if wrestler == result.loser() { 1 } else { 0 }
     }
   }
 
-  secrets = @round.challenge()
+  secrets = @round.close(closing)
   record = Record { order: @order, secrets, manners: replace(edit @manners, []) }
-  @towels[record.loser().index()] -= 1
+  if record.right_caller() is some(caller) { @towels[caller.index()] += 1 }
+  if record.loser() is some(loser) { @towels[loser.index()] -= 1 }
   @past.push(record)
-  @order = shuffled_ring(record.loser(), edit @deals)
+  @order = shuffled_ring(record.loser() else record.closer(), edit @deals)
   @round = Round(deal_lunch(edit @deals))
   record
 }
@@ -281,7 +313,7 @@ pub fn Game.play_rival(edit self) -> Event {
           Manner { gesture, believed: believes },
           spoken,
         )
-      :challenge => result is :challenged(record) and @is_after_challenge(old self, record)
+      :challenge => result is :closed(record) and @is_after_closing(old self, :challenge, record)
     }
   }
 
@@ -293,7 +325,7 @@ pub fn Game.play_rival(edit self) -> Event {
   match move {
     :raise(Raise { amount, starts_lean, gesture, believes }) =>
       Event.spoke(@speak(amount, starts_lean, Manner { gesture, believed: believes }))
-    :challenge => Event.challenged(@settle())
+    :challenge => Event.closed(@settle(:challenge))
   } catch _ {
     panic("a rival's move is always allowed")
   }

@@ -83,6 +83,30 @@ test "a game ends when someone runs out or after round 15, and each lost round c
   }
 }
 
+test "a call gives and takes the right towels, and chooses the next opener" {
+  // Genzo bids on a lunch of 15, and the player calls.
+  (bid, call, towels, opener) = each(
+    (15, 15, [5, 4, 4, 4, 4], everyone[0]),
+    (16, 15, [5, 3, 4, 4, 4], everyone[1]),
+    (15, 16, [3, 4, 4, 4, 4], everyone[0]),
+    (16, 14, [3, 4, 4, 4, 4], everyone[0]),
+  )
+
+  var game = opened_by_genzo(Game(0), bid)
+  _ = game.settle(:call(call))
+  expect game.towels.map(count => Int(count)) == towels and game.speaker() == opener
+}
+
+test "towels have no upper limit, and a game in which nobody gets wet still ends" {
+  var game = Game(0)
+  for _ in 0..15 {
+    game = opened_by_genzo(game, 10)
+    _ = game.settle(:call(15))
+  }
+
+  expect game.is_over() and game.towels == [19, 4, 4, 4, 4]
+}
+
 test "a rival's move is the same for any secrets that look the same to him" (
   seed: u8,
   lunch: Lunch,
@@ -100,7 +124,7 @@ test "a rival's move is the same for any secrets that look the same to him" (
       expect first.bid.amount == second.bid.amount and one.manners == other.manners
       expect one.round.view(1).lean == other.round.view(1).lean
     }
-    (first, second) => expect first is :challenged(_) and second is :challenged(_)
+    (first, second) => expect first is :closed(_) and second is :closed(_)
   }
 }
 
@@ -115,7 +139,7 @@ test "a lean rate counts each bid up to and including the one that began the lea
   // You lean on your second bid, Genzo on his first, and Kumo makes two bids without.
   var play = Round([3; 5])
   for turn in 0..8 { play.bid(5 + turn, turn == 1 or turn == 5) }
-  record = Record { order: everyone, secrets: play.challenge(), manners: [] }
+  record = Record { order: everyone, secrets: play.close(:challenge), manners: [] }
   expect lean_rates(everyone, [record]) == [2.0 / 5.0, 2.0 / 4.0, 1.0 / 5.0, 1.0 / 4.0, 1.0 / 4.0]
 
   // A rate goes with the wrestler, wherever he sits next.
@@ -135,7 +159,7 @@ test "every two seats get every two helpings equally often, in the first round a
     if not is_first {
       game.round.bid(5, false)
       game.manners.push(Manner { gesture: none, believed: none })
-      _ = game.settle()
+      _ = game.settle(:challenge)
     }
 
     for a in 0..5 {
@@ -208,7 +232,7 @@ pub fn after_losses(losers: [Wrestler]) -> Game {
       _ = game.speak(20 + turn, false, Manner { gesture: none, believed: none })
     }
 
-    _ = game.settle()
+    _ = game.settle(:challenge)
   }
 
   game
@@ -250,7 +274,7 @@ test "at any point in a game, other secrets change neither a rival's move nor hi
         expect first.bid.amount == second.bid.amount and game.manners.last() == other.manners.last()
         expect game.round.view(seat).lean == other.round.view(seat).lean
       }
-      (first, second) => expect first is :challenged(_) and second is :challenged(_)
+      (first, second) => expect first is :closed(_) and second is :closed(_)
     }
 
     expect game.whims.next() == other.whims.next()

@@ -62,7 +62,7 @@ pub fn bid(play: Game, spoken: Spoken) -> Lines {
   ["", said] + tip(play.order, spoken.turn, spoken.bid.slide)
 }
 
-// Not a word before the challenge depends on what's hidden from the player.
+// Not a word before the reveal depends on what's hidden from the player.
 pub proof fn keeps_secrets(one: Game, other: Game, spoken: Spoken) {
   require one.looks_like(other)
 
@@ -111,28 +111,50 @@ pub fn short_slide(slide: Int) -> Text {
   if slide == 0 { "level" } else if slide > 0 { "{slide} east" } else { "{-slide} west" }
 }
 
-// Reports a challenge, all that it reveals, and the splash.
-pub fn challenge(record: Record, round_number: Size) -> Lines {
+// Reports a challenge or a call, all that it reveals, and any towel or splash.
+pub fn closing(record: Record, round_number: Size) -> Lines {
   secrets = record.secrets
-  amount = secrets.last_amount()
-  bidder = name(record.order[secrets.bidder()])
-  said = match record.order[secrets.challenger()] {
-    :you => "You bow to {bidder}. \"Forgive me, but I doubt it was {amount}.\""
-    :rival(rival) =>
-      "{rival.title} bows to {bidder}. \"{voices.challenge(rival, amount, round_number)}\""
-  }
-
   helpings =
     List.filled_by(floe.ring_size, seat => "{name(record.order[seat])} {secrets.bowls[seat]}")
-  verdict = if secrets.total() >= amount { "stands" } else { "was too high" }
   [""]
-    + wrapped(said)
+    + wrapped(closing_words(record, round_number))
     + ["", "Out come the bowls: {helpings.join(" + ")} = {secrets.total()}.", ""]
     + replay(record)
     + [""]
     + confessions(record)
-    + ["", "With {bowls(secrets.total())} eaten, the bid of {amount} {verdict}."]
-    + dunking(record.loser(), round_number)
+    + [""]
+    + verdict(record, round_number)
+}
+
+fn closing_words(record: Record, pick: Size) -> Text {
+  amount = record.secrets.last_amount()
+  bidder = name(record.order[record.secrets.bidder()])
+  match (record.closer(), record.secrets.closing) {
+    (:you, :challenge) => "You bow to {bidder}. \"Forgive me, but I doubt it was {amount}.\""
+    (:you, :call(total)) => "You call the total. \"By your leave, exactly {total}.\""
+    (:rival(rival), :challenge) =>
+      "{rival.title} bows to {bidder}. \"{voices.challenge(rival, amount, pick)}\""
+    (:rival(rival), :call(total)) =>
+      "{rival.title} calls the total. \"{voices.call(rival, total, pick)}\""
+  }
+}
+
+fn verdict(record: Record, pick: Size) -> Lines {
+  secrets = record.secrets
+  standing = if secrets.bid_stands() { "stands" } else { "was too high" }
+  var lines: Lines = [
+    "With {bowls(secrets.total())} eaten, the bid of {secrets.last_amount()} {standing}.",
+  ]
+
+  if secrets.closing is :call(total) {
+    lines.push(
+      "The call of exactly {total} was {if secrets.is_right_call() { "right" } else { "wrong" }}."
+    )
+  }
+
+  if record.right_caller() is some(caller) { lines += fresh_towel(caller, pick) }
+  loser = record.loser() else return lines + ["Nobody gets wet."]
+  lines + dunking(loser, pick)
 }
 
 // Shows each tip again, with everyone's place and real weight. A lean appears as +1.
@@ -175,6 +197,13 @@ fn confessions(record: Record) -> Lines {
         "Bluffing, with apologies: {listed(bluffs)}."
       }
     )
+}
+
+fn fresh_towel(caller: Wrestler, pick: Size) -> Lines {
+  wrapped(match caller {
+    :you => "Four wrestlers applaud, and you take a fresh towel."
+    :rival(rival) => "{rival.title} takes a fresh towel. \"{voices.towel(rival, pick)}\""
+  })
 }
 
 fn dunking(loser: Wrestler, pick: Size) -> Lines {

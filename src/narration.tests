@@ -25,7 +25,7 @@ test "a challenge shows every bowl, place and lean" {
     Manner { gesture: none, believed: false },
   ]
 
-  expect challenge(Record { order: everyone, secrets: play.challenge(), manners }, 1).join("\n")
+  expect closing(Record { order: everyone, secrets: play.close(:challenge), manners }, 1).join("\n")
     == """
 
       Botan bows to Kumo. "I would love it to be 16. Shall we count?"
@@ -45,6 +45,36 @@ test "a challenge shows every bowl, place and lean" {
       He bows from the water. "I hope I didn't splash anyone." You all haul him back,
       and he has one dry towel fewer.
       """
+}
+
+// Returns what's told when the player opens with this bid on a lunch of 15, and Genzo calls.
+fn called(bid: view.Total, total: view.Total) -> Lines {
+  var play = Round([1, 5, 4, 3, 2])
+  play.bid(bid, false)
+  manners: List<Manner> = [Manner { gesture: none, believed: none }]
+  closing(Record { order: everyone, secrets: play.close(:call(total)), manners }, 6)
+}
+
+test "a call is told with its verdict, its towel and its splash" {
+  expect called(12, 15)[1] == `Genzo calls the total. "If these old eyes serve me, exactly 15."`
+  expect called(12, 15).last_items(4) == [
+    "With 15 bowls eaten, the bid of 12 stands.",
+    "The call of exactly 15 was right.",
+    `Genzo takes a fresh towel. "You are kind to an old man."`,
+    "Nobody gets wet.",
+  ]
+  expect called(16, 15).last_items(5) == [
+    "With 15 bowls eaten, the bid of 16 was too high.",
+    "The call of exactly 15 was right.",
+    `Genzo takes a fresh towel. "You are kind to an old man."`,
+    "You skid the length of the floe and into the sea. PLOOSH!",
+    "You bow from the water, and eight kind hands haul you back. One towel fewer.",
+  ]
+  expect called(16, 14).last_items(5)[..3] == [
+    "With 15 bowls eaten, the bid of 16 was too high.",
+    "The call of exactly 14 was wrong.",
+    "Genzo skids into the sea with his hands folded, leaving hardly a ripple. Plip.",
+  ]
 }
 
 expect listed(["a"]) == "a" and listed(["a", "b", "c"]) == "a, b and c"

@@ -25,7 +25,7 @@ test "four honest tips and my own lunch give everyone away" (lunch: Lunch, seat:
 test "the truth is never ruled out" (lunch: Lunch, first: Bool, rest: List<Bool>, seat: Seat) {
   play = played(lunch, [first] + rest)
   seen = play.view(seat)
-  leans = play.challenge().leans
+  leans = play.close(:challenge).leans
   expect stories(seen, even_rates).count(story => story.leans == leans) == 1
   expect lunches_that_fit(seen, leans).has(lunch)
   expect Odds(seen, even_rates).weights[lunch.sum()] > 0.0

@@ -9,12 +9,13 @@ test "each of a rival's bids is listed with what lay behind it" {
   var manners = List.filled(8, Manner { gesture: none, believed: false })
   manners[2] = Manner { gesture: :hiccup, believed: true }
 
-  expect recall([Record { order: everyone, secrets: play.challenge(), manners }], :kumo)[1..] == [
-    "What you have seen of Kumo:",
-    "  Round  Ate  Bid          Believed  Leaning  Manner",
-    "  1      4    8, up 2      yes       began    He hiccups.",
-    "  1      4    16, up 4     no        still    -",
-  ]
+  expect recall([Record { order: everyone, secrets: play.close(:challenge), manners }], :kumo)[1..]
+    == [
+      "What you have seen of Kumo:",
+      "  Round  Ate  Bid          Believed  Leaning  Manner",
+      "  1      4    8, up 2      yes       began    He hiccups.",
+      "  1      4    16, up 4     no        still    -",
+    ]
 }
 
 expect recall([], :botan) == ["Botan hasn't bid in a finished round yet."]
@@ -37,7 +38,7 @@ test "a row is read from the rival's own seat, in each round" (
       manners.push(Manner { gesture: none, believed: turn % 5 == seat })
     }
 
-    past.push(Record { order, secrets: play.challenge(), manners })
+    past.push(Record { order, secrets: play.close(:challenge), manners })
     step = if seat == 0 { "opening" } else { "up 2" }
     due.push("{index + 1} {lunch[seat]} {5 + 2 * seat}, {step} yes no -")
     due.push("{index + 1} {lunch[seat]} {15 + 2 * seat}, up 2 yes began -")

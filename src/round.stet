@@ -1,4 +1,4 @@
-// One round of bidding. This module keeps the secrets until someone challenges.
+// One round of bidding. This module keeps the secrets until someone challenges or calls.
 import ./floe { Load, Seat, ring_size }
 import ./view { Bid, Bowls, Lean, Total, View }
 
@@ -12,12 +12,20 @@ pub type Round { bowls: [Bowls; ring_size], leans: [Lean; ring_size], pub readon
     if @leans[seat] is some(since) { since < @bids.size and since % 5 == seat }
   }
 
+// A move that ends the round: a challenge of the last bid, or a call of the exact total.
+pub type Closing = challenge | call(Total)
+
 // Everything about a round that has ended.
-pub data Reveal { bowls: [Bowls; ring_size], leans: [Lean; ring_size], bids: Bids }
+pub data Reveal {
+  bowls: [Bowls; ring_size],
+  leans: [Lean; ring_size],
+  bids: Bids,
+  closing: Closing,
+}
 
 pub type Bids = List<Bid> where it.size > 0
 
-pub type Refusal = too_low(Total) | already_leaning | nothing_to_challenge | not_the_last_bid(Total)
+pub type Refusal = too_low(Total) | already_leaning | no_bid_yet | not_the_last_bid(Total)
 
 // The slide that the rules call for. It shares no code with the floe, which it checks.
 pub spec fn true_slide(bowls: [Bowls; 5], leans: [Lean; 5], turn: Int) -> Int {
@@ -90,15 +98,18 @@ pub fn Round.bid(edit self, amount: Total, starts_lean: Bool) {
   @bids.push(Bid { amount, slide: floe.slide_after(turn, loads_at(turn, @bowls, @leans)) })
 }
 
-// Has the speaker challenge the last bid, which brings out every secret.
-pub fn Round.challenge(self) -> Reveal {
+// Has the speaker end the round, which brings out every secret.
+pub fn Round.close(self, closing: Closing) -> Reveal {
   claim fails == @bids.is_empty()
   claim if succeeds {
-    result.bowls == @bowls and result.leans == @leans and result.bids == @bids
+    result.bowls == @bowls
+      and result.leans == @leans
+      and result.bids == @bids
+      and result.closing == closing
   }
 
-  if @bids.is_empty() { fail Refusal.nothing_to_challenge }
-  Reveal { bowls: @bowls, leans: @leans, bids: @bids }
+  if @bids.is_empty() { fail Refusal.no_bid_yet }
+  Reveal { bowls: @bowls, leans: @leans, bids: @bids, closing }
 }
 
 pub fn loads_at(
@@ -117,13 +128,26 @@ pub fn loads_at(
 pub fn Reveal.total(self) -> Int { @bowls.sum() }
 pub fn Reveal.last_amount(self) -> Total { @bids[@bids.size - 1].amount }
 pub fn Reveal.bidder(self) -> Seat { floe.speaker(@bids.size - 1) }
-pub fn Reveal.challenger(self) -> Seat { floe.speaker(@bids.size) }
+pub fn Reveal.closer(self) -> Seat { floe.speaker(@bids.size) }
+pub fn Reveal.bid_stands(self) -> Bool { @total() >= @last_amount() }
+pub fn Reveal.is_right_call(self) -> Bool { @closing is :call(named) and named == @total() }
 
-pub fn Reveal.loser(self) -> Seat {
+// Returns who goes into the sea. Nobody does after a right call on a bid that stands.
+pub fn Reveal.loser(self) -> Seat? {
   // A bid that's met exactly is true, and leans don't count as bowls.
   spec eaten = @bowls[0] + @bowls[1] + @bowls[2] + @bowls[3] + @bowls[4]
   spec last_turn = @bids.size - 1
-  claim result == if eaten >= @bids[last_turn].amount { (last_turn + 1) % 5 } else { last_turn % 5 }
+  claim match @closing {
+    :call(named) if named != eaten => result == (last_turn + 1) % 5
+    _ if eaten < @bids[last_turn].amount => result == last_turn % 5
+    :call(_) => result is none
+    :challenge => result == (last_turn + 1) % 5
+  }
 
-  if @total() >= @last_amount() { @challenger() } else { @bidder() }
+  is_closer_wrong = match @closing {
+    :challenge => @bid_stands()
+    :call(_) => not @is_right_call()
+  }
+
+  if is_closer_wrong { @closer() } else if @bid_stands() { none } else { @bidder() }
 }

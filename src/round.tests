@@ -21,16 +21,16 @@ test "nobody leans twice" {
   var round = round_after([(8, true), (9, false), (10, false), (11, false), (12, false)])
   expect round.bid(13, true) fails :already_leaning
   round.bid(13, false)
-  expect round.challenge().leans == [0, none, none, none, none]
+  expect round.close(:challenge).leans == [0, none, none, none, none]
 }
 
-test "the opener can't challenge" {
-  expect round_after([]).challenge() fails :nothing_to_challenge
+test "the opener can't challenge or call" {
+  expect round_after([]).close(each(:challenge, :call(15))) fails :no_bid_yet
 }
 
 test "an exact bid stands, and a lean doesn't feed it" {
-  expect round_after([(15, true)]).challenge().loser() == 1
-  expect round_after([(16, true)]).challenge().loser() == 0
+  expect round_after([(15, true)]).close(:challenge).loser() == 1
+  expect round_after([(16, true)]).close(:challenge).loser() == 0
 }
 
 test "only a challenge is left after the highest bid" {

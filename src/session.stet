@@ -104,7 +104,7 @@ fn advice(refusal: round.Refusal) -> Text {
   match refusal {
     :too_low(last) => "The bid is already {last}. Go higher, or challenge it."
     :already_leaning => "You're already leaning, and will be until the round ends. Just bid."
-    :nothing_to_challenge => "Nobody has bid yet. It's your honor to open."
+    :no_bid_yet => "Nobody has bid yet. It's your honor to open."
     :not_the_last_bid(last) => "You can only challenge the last bid, which is {last}."
   }
 }
@@ -174,7 +174,7 @@ fn Session.play_rivals(edit self) -> Lines {
     // allow(slow-guard): it looks at five towel counts.
     match @play.play_rival() {
       :spoke(spoken) => lines += narration.bid(@play, spoken)
-      :challenged(record) => return lines + @finish_round(record)
+      :closed(record) => return lines + @finish_round(record)
     }
   }
 
@@ -182,7 +182,7 @@ fn Session.play_rivals(edit self) -> Lines {
 }
 
 fn Session.finish_round(edit self, record: Record) -> Lines {
-  lines = narration.challenge(record, @play.past.size)
+  lines = narration.closing(record, @play.past.size)
   @stage = if @play.is_over() { :ended } else { :before_round }
   if @play.is_over() { lines + narration.ending(@play) } else { lines }
 }

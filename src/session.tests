@@ -176,15 +176,15 @@ fn narrate_rivals(edit twin: Game) -> Lines {
   while twin.speaker() != :you {
     match twin.play_rival() {
       :spoke(spoken) => lines += narration.bid(twin, spoken)
-      :challenged(record) => return lines + narrate_challenge(twin, record)
+      :closed(record) => return lines + narrate_closing(twin, record)
     }
   }
 
   lines
 }
 
-fn narrate_challenge(twin: Game, record: Record) -> Lines {
-  lines = narration.challenge(record, twin.past.size)
+fn narrate_closing(twin: Game, record: Record) -> Lines {
+  lines = narration.closing(record, twin.past.size)
   if twin.is_over() { lines + narration.ending(twin) } else { lines }
 }
 
@@ -208,7 +208,7 @@ test "a move is played as typed, and answered with just its narration and the pr
       ("", narration.round_opening(twin) + narrate_rivals(edit twin))
     } else if not seen.bids.is_empty() and (choice.step == 0 or amount > 25) {
       record = twin.challenge(none)
-      ("c", narrate_challenge(twin, record))
+      ("c", narrate_closing(twin, record))
     } else {
       leans = choice.leans and seen.lean is none
       spoken = twin.bid(amount, leans)

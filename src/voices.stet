@@ -49,6 +49,34 @@ pub fn challenge(rival: Rival, amount: Int, pick: Size) -> Text {
   })
 }
 
+pub fn call(rival: Rival, total: Int, pick: Size) -> Text {
+  one_of(pick, match rival {
+    :genzo => [
+      "If these old eyes serve me, exactly {total}.",
+      "Indulge an old man, friends. It was exactly {total}.",
+    ]
+    :kumo => [
+      "I hope it isn't forward of me, but exactly {total}.",
+      "If my seniors will allow it, exactly {total}.",
+    ]
+    :botan => [
+      "I make it exactly {total}, and every one deserved.",
+      "With my thanks to the cook, exactly {total}.",
+    ]
+    :tetsu => ["It is exactly {total}. Pardon me.", "Respectfully, exactly {total}."]
+  })
+}
+
+// Returns what a rival says as he takes a fresh towel.
+pub fn towel(rival: Rival, pick: Size) -> Text {
+  one_of(pick, match rival {
+    :genzo => ["You are kind to an old man.", "The credit belongs to the seal."]
+    :kumo => ["For me? Oh, thank you all.", "I only learned it by watching my seniors."]
+    :botan => ["Soft as a dumpling! Thank you, friends.", "How kind! It will make a fine napkin."]
+    :tetsu => ["I am honored.", "Much obliged."]
+  })
+}
+
 // Returns how the loser goes into the sea.
 pub fn splash(loser: Wrestler, pick: Size) -> Text {
   one_of(pick, match loser {
