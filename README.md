@@ -13,6 +13,11 @@ Everyone ate 1 to 5 bowls, and you know only your own. In turn, bid that *at lea
 eaten in all, or challenge the last bid. Whoever is wrong goes into the sea and uses one of four
 towels. When someone runs out, or after round 15, the driest wrestler wins. A tie is shared.
 
+Once someone has bid, you may instead call the *exact* total, from 5 to 25, whatever the last bid. A
+call takes no lean, and ends the round. If you're right you win a fresh towel, with no limit, and
+the last bidder goes into the sea if his bid was too high. If you're wrong, you alone go in. Whoever
+got wet opens the next round, or the caller if nobody did.
+
 After each bid the ring circles, and the seal slides toward the heavier pair, a foot for each bowl:
 
     Botan: "I say 10, as a compliment to the cook."
@@ -20,7 +25,7 @@ After each bid the ring circles, and the seal slides toward the heavier pair, a 
           you + Botan [......@<<<|..........] Tetsu + Kumo   (keel: Genzo)
 
 So you and Botan had four more bowls than Tetsu and Kumo, unless Botan is leaning. A lean fakes one
-bowl for the rest of the round. After a challenge, every tip is shown again with the truth.
+bowl for the rest of the round. When the round ends, every tip is shown again with the truth.
 
 | Type | To |
 |-|-|
@@ -28,6 +33,7 @@ bowl for the rest of the round. After a challenge, every tip is shown again with
 | `16 lean` | bid, and secretly start to lean |
 | `challenge`, `c` or `doubt` | doubt the last bid, with or without `it` after the word |
 | `challenge 15` | the same, but only if the last bid is 15 |
+| `exactly 16` or `x 16` | call the exact total |
 | `think` or `t` | work out the total from the seal, supposing that no rival leans |
 | `think kumo 13` | the same, if Kumo leaned from his first bid, and so did whoever bid 13 |
 | `recall kumo` | list a rival's past bids, to spot his habit |

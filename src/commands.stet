@@ -6,6 +6,7 @@ import ./view { Total }
 pub type Command =
   | bid(amount: Total, starts_lean: Bool)
   | challenge(named: Total?)
+  | call(Total)
   | think(List<Suspicion>)
   | recall(Rival)
   | help
@@ -15,6 +16,7 @@ pub table Mistake      | advice: Str {
   unknown              | "Type a number to bid, \"challenge\", or \"help\"."
   impossible_total     | "Everyone ate from 1 to 5 bowls, so a bid is from 5 to 25."
   lean_without_bid     | "A lean goes with a bid: type the number and then \"lean\"."
+  call_without_total   | "Name the total, as in \"exactly 16\"."
   recall_without_rival | "Name a rival, as in \"recall kumo\"."
   unknown_rival        | "Your rivals are Genzo, Kumo, Botan and Tetsu."
 }
@@ -25,6 +27,8 @@ pub fn parse(line: Str) -> Command {
   match words {
     ["challenge" | "c" | "doubt"] | ["challenge" | "c" | "doubt", "it"] => :challenge(none)
     ["challenge" | "c" | "doubt", number] => :challenge(parse_total(number))
+    ["exactly" | "x", number] if is_number(number) => :call(parse_total(number))
+    ["exactly" | "x", ..] => fail Mistake.call_without_total
     ["think" | "t", ..] => :think(words[1..].map(word => parse_suspicion(word)))
     ["recall" | "r", name] => :recall(parse_rival(name))
     ["recall" | "r", ..] => fail Mistake.recall_without_rival
@@ -75,6 +79,18 @@ test "a challenge may name one bid" {
     "genzo", "it 15", "15 it", "it it", "15 lean", "15 15", "26 26", "15,", "-7", "12.5",
   ] {
     expect parse("{word} {rest}") fails :unknown
+  }
+}
+
+test "a call names one total" {
+  word = each("exactly", "x", "  EXACTLY ")
+  for total in 5..=25 { expect parse("{word} {total}") == :call(total) }
+  for number in ["0", "4", "26", "99999999999999999999"] {
+    expect parse("{word} {number}") fails :impossible_total
+  }
+
+  for rest in ["", "stew", "it", "16 lean", "16 16", "26 26", "-7", "12.5"] {
+    expect parse("{word} {rest}") fails :call_without_total
   }
 }
 

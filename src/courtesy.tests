@@ -88,11 +88,16 @@ test "all that's said in a game has been proofread, and every loser bows" (
   seed: Int,
   bid: u8,
   leans: Bool,
+  calls: Bool,
 ) {
   var sitting = Session(seed), lines = List<Text>()
   while not sitting.has_ended() {
     // Lines that are out of turn are refused, so this plays any game to its end.
-    for line in ["", "{10 + bid % 16}{if leans { " lean" } else { "" }}", "c"] {
+    for line in [
+      "",
+      "{10 + bid % 16}{if leans { " lean" } else { "" }}",
+      if calls { "x 15" } else { "c" },
+    ] {
       if not sitting.has_ended() { lines += sitting.answer(line) }
     }
   }
@@ -100,7 +105,7 @@ test "all that's said in a game has been proofread, and every loser bows" (
   prose = lines.join(" ")
   expect unproofread(prose) == []
   expect prose.count("He bows from the water.") + prose.count("You bow from the water")
-    == prose.count("--- Round")
+    == prose.count("--- Round") - prose.count("Nobody gets wet.")
 }
 
 // This is for a list that was brought up to date without being read.

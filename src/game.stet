@@ -256,6 +256,19 @@ pub fn Game.challenge(edit self, named: Total?) -> Record {
   @settle(:challenge)
 }
 
+// Makes the player's call.
+pub fn Game.call(edit self, total: Total) -> Record {
+  require not @is_over() and @speaker() == :you
+  claim if fails { identical(self, old self) }
+  claim if succeeds { @is_after_closing(old self, :call(total), result) }
+  claim @whims == old @whims
+
+  // Once someone has bid, any total will do.
+  claim fails == (old @round).bids.is_empty()
+
+  @settle(:call(total))
+}
+
 // Has the speaker close the round, gives and takes its towels, and deals the next.
 fn Game.settle(edit self, closing: Closing) -> Record {
   require not @is_over()

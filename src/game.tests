@@ -93,7 +93,7 @@ test "a call gives and takes the right towels, and chooses the next opener" {
   )
 
   var game = opened_by_genzo(Game(0), bid)
-  _ = game.settle(:call(call))
+  _ = game.call(call)
   expect game.towels.map(count => Int(count)) == towels and game.speaker() == opener
 }
 
@@ -101,7 +101,7 @@ test "towels have no upper limit, and a game in which nobody gets wet still ends
   var game = Game(0)
   for _ in 0..15 {
     game = opened_by_genzo(game, 10)
-    _ = game.settle(:call(15))
+    _ = game.call(15)
   }
 
   expect game.is_over() and game.towels == [19, 4, 4, 4, 4]
@@ -296,4 +296,8 @@ pub fn opened_by_genzo(take game: Game, amount: Total) -> Game {
   game.round = Round([3; 5])
   _ = game.speak(amount, false, Manner { gesture: none, believed: none })
   game
+}
+
+pub fn real_total(game: Game) -> Int {
+  List.filled_by(5, seat => game.round.view(seat).bowls).sum()
 }

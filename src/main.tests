@@ -52,7 +52,7 @@ fn output_of(seed: Int, typed: [Str]) -> Text {
 test "a challenge that names the last bid is the same as a plain one" with scenarios {
   with_game(() => {
     output = output_of(3, ["", each("challenge 15", "c 15", "doubt 15", "  CHALLENGE   15 ")])
-    expect output.contains("Bid 16 or more, challenge 15, or think.")
+    expect output.contains(first_turn)
     expect output.contains("With 16 bowls eaten, the bid of 15 stands.")
     expect output.contains("You bow from the water")
     expect output == output_of(3, ["", "challenge"])
@@ -70,7 +70,7 @@ test "a challenge that names a false bid wins the round" with scenarios {
 
 // These are prompts of the game with seed 3.
 const first_pause: Str = "> Press Enter for round 1.\n"
-const first_turn: Str = "> You ate 5. Bid 16 or more, challenge 15, or think.\n"
+const first_turn: Str = "> You ate 5. Bid 16 or more, challenge 15, exactly 5 to 25, or think.\n"
 const your_opening: Str = "> You ate 4. Open with a bid from 5 to 25.\n"
 
 // Checks that, with seed 3, a line typed at this prompt adds just the advice and the prompt again
@@ -125,5 +125,66 @@ test "the advice to challenge it can be typed back" with scenarios {
     output = output_of(3, ["", "12", each("challenge it", "c it", "doubt it")])
     expect output.contains("Go higher, or challenge it.")
     expect output == output_of(3, ["", "12", "challenge"])
+  })
+}
+
+// Checks how round 2 begins.
+fn check_second_round(output: Str, towels: Str, opener: Str) {
+  (_, some(second)) = output.cut_text("--- Round 2 ") else panic("there's no round 2")
+  expect second.lines()[1] == "Dry towels: {towels}."
+  expect second.lines()[2].starts_with("Speaking order: {opener},")
+}
+
+fn first_reveal(output: Str) -> Str {
+  (_, some(rest)) = output.cut_text("Out come the bowls") else panic("no round has ended")
+  rest.cut_text("\nWith ").0
+}
+
+test "a right call on a bid that stands wins a towel, and nobody gets wet" with scenarios {
+  with_game(() => {
+    output = output_of(3, ["", each("exactly 16", "x 16", "  EXACTLY  16 "), ""])
+    expect first_reveal(output) == first_reveal(output_of(3, ["", "challenge"]))
+    expect output.count("The ring circles.") == 4
+    expect output.contains("the bid of 15 stands.\nThe call of exactly 16 was right.")
+    expect output.contains("Nobody gets wet.") and not output.contains("from the water")
+    check_second_round(output, "you 5, Genzo 4, Kumo 4, Botan 4, Tetsu 4", "you")
+  })
+}
+
+test "a right call on a false bid also dunks the bidder" with scenarios {
+  with_game(() => {
+    output = output_of(1619, ["", "x 8", ""])
+    expect output.contains("the bid of 14 was too high.\nThe call of exactly 8 was right.")
+    check_second_round(output, "you 5, Genzo 4, Kumo 3, Botan 4, Tetsu 4", "Kumo")
+  })
+}
+
+test "a wrong call dunks just the caller, whether or not the bid stands" with scenarios {
+  with_game(() => {
+    (seed, total) = each((3, 15), (1619, 9))
+    output = output_of(seed, ["", "exactly {total}", ""])
+    expect output.contains("The call of exactly {total} was wrong.\nYou skid")
+    check_second_round(output, "you 3, Genzo 4, Kumo 4, Botan 4, Tetsu 4", "you")
+  })
+}
+
+test "a call needs one total from 5 to 25" with scenarios {
+  with_game(() => {
+    for line in ["exactly", "x stew", "exactly 16 lean", "x 16 16"] {
+      check_refused([""], first_turn, line, `Name the total, as in "exactly 16".`, ["challenge it"])
+    }
+
+    advice = "Everyone ate from 1 to 5 bowls, so a bid is from 5 to 25."
+    for line in ["x 4", "x 26"] {
+      check_refused([""], first_turn, line, advice, ["challenge it"])
+    }
+  })
+}
+
+test "a call that comes too early is answered as a challenge is" with scenarios {
+  with_game(() => {
+    check_refused([], first_pause, "x 15", "The round hasn't begun yet.", [""])
+    advice = "Nobody has bid yet. It's your honor to open."
+    check_refused(["", "challenge it", ""], your_opening, "x 15", advice, ["5", "c", ""])
   })
 }

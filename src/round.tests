@@ -33,7 +33,7 @@ test "an exact bid stands, and a lean doesn't feed it" {
   expect round_after([(16, true)]).close(:challenge).loser() == 0
 }
 
-test "only a challenge is left after the highest bid" {
+test "no bid is left after the highest" {
   expect round_after([]).view(0).lowest_bid() == 5
   expect round_after([(24, false)]).view(1).lowest_bid() == 25
   expect round_after([(25, false)]).view(1).lowest_bid() is none

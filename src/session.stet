@@ -13,6 +13,11 @@ const rules = """
   bid. Whoever is wrong goes into the sea, and uses up a towel. When someone's
   towels run out, or after round 15, the driest wrestler wins. A tie is shared.
 
+  Once someone has bid, you may instead call the EXACT total, whatever the bid.
+  A right call wins a fresh towel, and the last bidder goes into the sea if his
+  bid was too high. After a wrong call, only the caller goes in. Whoever got wet
+  opens the next round, or the caller if nobody did. Your rivals may call too.
+
   After each bid the ring circles one place, and the floe rocks on its keel. You
   all weighed the same before lunch, so the sleeping seal slides toward the
   heavier pair: one foot for each bowl of difference.
@@ -24,6 +29,7 @@ const rules = """
     12             bid that at least 12 bowls were eaten
     12 lean        bid, and secretly start to lean
     challenge (c)  doubt the last bid ("challenge it" does too)
+    exactly 16     call the exact total ("x 16" does too)
     think (t)      work out the total from the seal, if no rival is leaning
     think kumo 14  the same, if Kumo leaned from his first bid, and so did
                    whoever bid 14
@@ -60,7 +66,8 @@ pub fn Session.answer(edit self, line: Str) -> Lines {
   }
 
   // Nor does a command that isn't a move.
-  claim if commands.parse(line) returns command and command is not (:bid(_, _) | :challenge(_)) {
+  claim if commands.parse(line) returns command
+      and command is not (:bid(_, _) | :challenge(_) | :call(_)) {
     identical(@play, old @play)
   }
 
@@ -76,6 +83,10 @@ pub fn Session.answer(edit self, line: Str) -> Lines {
 
   claim before Game.challenge(_, named) {
     commands.parse(line) returns command and command == :challenge(named)
+  }
+
+  claim before Game.call(_, total) {
+    commands.parse(line) returns command and command == :call(total)
   }
 
   // If he names a bid to challenge, either that's the bid that's settled or nothing happens.
@@ -114,19 +125,24 @@ fn Session.obey(edit self, command: Command) -> Lines {
   claim if fails { identical(self, old self) }
 
   // Only a move made during a round changes the game, and only `quit` ends it early.
-  claim if command is not (:bid(_, _) | :challenge(_)) or old @stage == :before_round {
+  claim if command is not (:bid(_, _) | :challenge(_) | :call(_)) or old @stage == :before_round {
     identical(@play, old @play) and @stage == if command == :quit { :ended } else { old @stage }
   }
 
   // On the player's turn, his move goes to the game once, and only the game may refuse it.
   claim before Game.bid(_, amount, starts_lean) { command == :bid(amount, starts_lean) }
   claim before Game.challenge(_, named) { command == :challenge(named) }
+  claim before Game.call(_, total) { command == :call(total) }
   claim if old @stage == :your_turn and command is :bid(_, _) {
     Game.bid.calls.size == 1 and succeeds == (Game.bid returned _)
   }
 
   claim if old @stage == :your_turn and command is :challenge(_) {
     Game.challenge.calls.size == 1 and succeeds == (Game.challenge returned _)
+  }
+
+  claim if old @stage == :your_turn and command is :call(_) {
+    Game.call.calls.size == 1 and succeeds == (Game.call returned _)
   }
 
   // What `think` and `recall` say comes from the player's own view and from finished rounds.
@@ -142,7 +158,7 @@ fn Session.obey(edit self, command: Command) -> Lines {
     :help => ["", "{rules}"]
     :recall(rival) => recollection.recall(@play.past, rival)
     :quit => @leave()
-    :bid(_, _) | :challenge(_) | :think(_) if @stage == :before_round => [
+    :bid(_, _) | :challenge(_) | :call(_) | :think(_) if @stage == :before_round => [
       "The round hasn't begun yet.",
     ]
     :bid(amount, starts_lean) => {
@@ -154,6 +170,8 @@ fn Session.obey(edit self, command: Command) -> Lines {
     :think(suspicions) => thinking.think(@play.order, @play.your_view(), suspicions)
     // allow(slow-guard): it looks at five towel counts.
     :challenge(named) => @finish_round(@play.challenge(named))
+    // allow(slow-guard): it looks at five towel counts.
+    :call(total) => @finish_round(@play.call(total))
   }
 }
 
@@ -203,12 +221,14 @@ pub proof fn prompt_keeps_secrets(one: Session, other: Session) {
 }
 
 fn turn_prompt(seen: view.View) -> Text {
+  totals = "{view.min_total} to {view.max_total}"
   choices = match (seen.bids.last(), seen.lowest_bid()) {
-    (none, _) => "Open with a bid from {view.min_total} to {view.max_total}"
-    (some(last), some(lowest)) => "Bid {lowest} or more, challenge {last.amount}, or think"
-    (some(last), none) => "All you can do is challenge {last.amount}"
+    (none, _) => "Open with a bid from {totals}"
+    (some(last), some(lowest)) =>
+      "Bid {lowest} or more, challenge {last.amount}, exactly {totals}, or think"
+    (some(last), none) => "That leaves challenge {last.amount}, exactly {totals}, or think"
   }
 
-  leaning = if seen.lean is none { "" } else { ", and you're leaning" }
+  leaning = if seen.lean is none { "" } else { " (leaning)" }
   "> You ate {seen.bowls}{leaning}. {choices}."
 }

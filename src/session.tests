@@ -61,10 +61,13 @@ test "the prompt offers just the moves that are left" {
   var seen = view.View { seat: 1, bowls: 2, lean: none, bids: [] }
   expect turn_prompt(seen) == "> You ate 2. Open with a bid from 5 to 25."
   seen.bids.push(view.Bid { amount: 24, slide: 0 })
-  expect turn_prompt(seen) == "> You ate 2. Bid 25 or more, challenge 24, or think."
-  seen.bids.push(view.Bid { amount: 25, slide: 0 })
+  expect turn_prompt(seen)
+    == "> You ate 2. Bid 25 or more, challenge 24, exactly 5 to 25, or think."
   seen.lean = 1
-  expect turn_prompt(seen) == "> You ate 2, and you're leaning. All you can do is challenge 25."
+  expect turn_prompt(seen).size <= 80
+  seen.bids.push(view.Bid { amount: 25, slide: 0 })
+  expect turn_prompt(seen)
+    == "> You ate 2 (leaning). That leaves challenge 25, exactly 5 to 25, or think."
 }
 
 test "a challenge of any bid but the last is refused, and changes nothing" {
@@ -82,7 +85,7 @@ test "a challenge of any bid but the last is refused, and changes nothing" {
 
 test "a move between rounds isn't played blind" {
   var sitting = Session(1)
-  expect sitting.answer(each("12", "c", "challenge 15"))
+  expect sitting.answer(each("12", "c", "challenge 15", "x 15"))
     == ["The round hasn't begun yet.", "", "> Press Enter for round 1."]
   expect rest_of_game(sitting) == rest_of_game(Session(1))
 }
@@ -90,14 +93,16 @@ test "a move between rounds isn't played blind" {
 test "the boat comes after round 15, whether or not that takes a last towel" {
   // After 14 rounds, Genzo has two towels and the rest have one.
   losers = List.filled_by(14, at => stable.everyone[(at + 2) % 5])
-  (amount, due) = each(
-    (25, "you 1, Genzo 1, Kumo 1, Botan 1, Tetsu 1. After 15 rounds, everyone still has"),
-    (5, "you 0, Genzo 2, Kumo 1, Botan 1, Tetsu 1. That was your last dry towel."),
+  (amount, line, due) = each(
+    (5, "x 15", "you 2, Genzo 2, Kumo 1, Botan 1, Tetsu 1. After 15 rounds, everyone still has"),
+    (25, "x 14", "you 0, Genzo 2, Kumo 1, Botan 1, Tetsu 1. That was your last dry towel."),
+    (25, "c", "you 1, Genzo 1, Kumo 1, Botan 1, Tetsu 1. After 15 rounds, everyone still has"),
+    (5, "c", "you 0, Genzo 2, Kumo 1, Botan 1, Tetsu 1. That was your last dry towel."),
   )
 
   play = game.opened_by_genzo(game.after_losses(losers), amount)
   var sitting = Session { play, stage: :your_turn }
-  text = sitting.answer("c").join(" ")
+  text = sitting.answer(line).join(" ")
   expect text.contains("A fishing boat appears") and text.contains("Dry towels: {due}")
   expect sitting.has_ended() and not text.contains("Press Enter")
 }
@@ -109,6 +114,7 @@ table Typed | line: Str {
   lean      | "16 lean"
   top_bid   | "25"
   challenge | "c"
+  call      | "x 15"
   think     | "think"
   suspect   | "think genzo tetsu"
   recall    | "recall botan"
@@ -148,6 +154,14 @@ fn check_offered_moves(sitting: Session) {
     answer = answer_of(sitting, "challenge {amount}")
     expect answer.any(line => line.ends_with("I doubt it was {amount}.\""))
     expect answer == answer_of(sitting, "challenge")
+  }
+
+  // A call is allowed just when a challenge is.
+  expect prompt.contains("exactly") == (named is not none)
+  if number_after("exactly", prompt) is some(least) {
+    for total in [least, first_number(between(prompt, "exactly {least} to", ","))] {
+      expect answer_of(sitting, "exactly {total}")[1].ends_with("exactly {total}.\"")
+    }
   }
 }
 
@@ -190,8 +204,8 @@ fn narrate_closing(twin: Game, record: Record) -> Lines {
 
 type Step = Int where 0 <= it <= 3
 
-// A step of 0 is a challenge.
-data Choice { step: Step, leans: Bool }
+// A step of 0 closes the round.
+data Choice { step: Step, leans: Bool, closing: round.Closing }
 
 // The narration and the prompt are proved to keep the secrets. This checks that the session adds
 // nothing to them, and leaves nothing out.
@@ -207,8 +221,12 @@ test "a move is played as typed, and answered with just its narration and the pr
     (line, due): (Text, Lines) = if sitting.stage == :before_round {
       ("", narration.round_opening(twin) + narrate_rivals(edit twin))
     } else if not seen.bids.is_empty() and (choice.step == 0 or amount > 25) {
-      record = twin.challenge(none)
-      ("c", narrate_closing(twin, record))
+      (typed, record): (Text, Record) = match choice.closing {
+        :challenge => ("c", twin.challenge(none))
+        :call(total) => ("x {total}", twin.call(total))
+      }
+
+      (typed, narrate_closing(twin, record))
     } else {
       leans = choice.leans and seen.lean is none
       spoken = twin.bid(amount, leans)
@@ -231,9 +249,14 @@ test "a line that makes no move gets the same answer whatever is hidden" (seed: 
     seen = sitting.play.your_view()
     other = Session { ..sitting, play: game.lookalike(sitting.play, seen.seat, pick) }
     var lines: List<Text> = [
-      "think", "think genzo", "think 13", "recall kumo", "help", "stew", "26", "quit",
+      "think", "think genzo", "think 13", "recall kumo", "help", "stew", "26", "x", "x 26", "quit",
     ]
-    if seen.bids.last() is some(last) { lines.push("{last.amount}") } else { lines.push("c") }
+    if seen.bids.last() is some(last) {
+      lines.push("{last.amount}")
+    } else {
+      lines += ["c", "x 15"]
+    }
+
     for named in 4..=26 {
       if seen.bids.last()?.amount != named { lines.push("c {named}") }
     }
@@ -315,7 +338,7 @@ fn audit_tip(bid: Heard, ring: [Text], feet: Int) {
   }
 }
 
-// Checks that what follows the challenge is the truth: every bowl, place, lean and bluff.
+// Checks that what follows the challenge or call is the truth: every bowl, place, lean and bluff.
 fn audit_reveal(text: Str, record: Record) {
   prose = text.replace("\n", " ")
   order = record.order.map(wrestler => "{title(wrestler)}")
@@ -359,19 +382,17 @@ fn audit_reveal(text: Str, record: Record) {
   expect prose.contains("believed every bid") == bluffs.is_empty()
 
   last = heard[heard.size - 1]
-  challenger = order[heard.size % 5]
-  bow = if challenger == "you" { "You bow" } else { "{challenger} bows" }
-  (verdict, loser) = if total >= last.amount {
-    ("stands", challenger)
-  } else {
-    ("was too high", last.who)
-  }
+  closer = order[heard.size % 5]
+  (subject, s) = if closer == "you" { ("You", "") } else { (closer[..], "s") }
+  expect prose.contains("{subject} bow{s} to {last.who}.") == (secrets.closing == :challenge)
+  expect prose.contains("{subject} call{s} the total.") == (secrets.closing is :call(_))
+  if secrets.closing is :call(named) { expect heard_call(prose) == named }
 
-  expect prose.contains("{bow} to {last.who}.")
-  expect prose.contains(
-    "With {total} bowls eaten, the bid of {last.amount} {verdict}. {loser.replace("you", "You")} "
-  )
+  verdict = if total >= last.amount { "stands" } else { "was too high" }
+  expect prose.contains("With {total} bowls eaten, the bid of {last.amount} {verdict}. ")
 }
+
+fn heard_call(prose: Str) -> Int? { number_after(" the total. ", prose) }
 
 // Returns the items of a list such as "a, b and c.", or none of them if `start` isn't there.
 fn items_after(prose: Str, start: Str) -> List<Text> {
@@ -379,8 +400,11 @@ fn items_after(prose: Str, start: Str) -> List<Text> {
   between(prose, start, ".").replace(" and ", ",").split(',').map(item => "{item.trim()}")
 }
 
-// Checks one round's text, and returns who lost it.
-fn audit_round(text: Str) -> Text {
+// Who got wet in a round, and who won a towel.
+data Outcome { loser: Text?, winner: Text? }
+
+// Checks one round's text.
+fn audit_round(text: Str) -> Outcome {
   prose = text.replace("\n", " ")
   bowls = Map.of(
     between(prose, "Out come the bowls: ", " = ").split('+').list(),
@@ -416,9 +440,49 @@ fn audit_round(text: Str) -> Text {
 
   order = between(prose, "Speaking order: ", ".").split(',').map(name => "{name.trim()}")
   last = heard[heard.size - 1]
-  loser = if bowls.values().sum() >= last.amount { order[heard.size % 5] } else { last.who }
-  expect prose.contains("You bow from the water") == (loser == "you")
-  loser
+  (total, closer, call) = (bowls.values().sum(), order[heard.size % 5], heard_call(prose))
+  outcome = if call is none {
+    Outcome { loser: if total >= last.amount { closer } else { last.who }, winner: none }
+  } else if call == total {
+    Outcome { loser: if total >= last.amount { none } else { last.who }, winner: closer }
+  } else {
+    Outcome { loser: closer, winner: none }
+  }
+
+  audit_outcome(prose, call, outcome)
+  outcome
+}
+
+// Checks what follows the verdict on the bid.
+fn audit_outcome(prose: Str, call: Int?, outcome: Outcome) {
+  var due = ""
+  if call is some(named) {
+    due.add(
+      "The call of exactly {named} was {if outcome.winner is none { "wrong" } else { "right" }}. "
+    )
+  }
+
+  if outcome.winner == "you" {
+    due.add("Four wrestlers applaud, and you take a fresh towel. ")
+  } else if outcome.winner is some(rival) {
+    due.add("{rival} takes a fresh towel. \"{between(prose, `fresh towel. "`, `"`)}\" ")
+  }
+
+  due.add(
+    if outcome.loser is some(loser) { "{loser.replace("you", "You")} " } else { "Nobody gets wet." }
+  )
+  expect between(prose, " bowls eaten, the bid of ", "> Press").cut_text(". ").1 is some(rest)
+    and rest.starts_with(due)
+  expect prose.contains("You bow from the water") == (outcome.loser == "you")
+}
+
+// Challenges, calls the real total or calls 15, by turns.
+fn closing_line(play: Game) -> Text {
+  match play.past.size % 3 {
+    0 => "challenge"
+    1 => "x {game.real_total(play)}"
+    else => "x 15"
+  }
 }
 
 test "the seal, the habits and the towels agree with what's revealed" (seed: Int, leans: Bool) {
@@ -428,7 +492,7 @@ test "the seal, the habits and the towels agree with what's revealed" (seed: Int
     lines += sitting.answer(match (sitting.stage, seen.lowest_bid()) {
       (:your_turn, some(lowest)) if lowest < 17 =>
         "{lowest}{if leans and seen.lean is none { " lean" } else { "" }}"
-      (:your_turn, _) => "challenge"
+      (:your_turn, _) => closing_line(sitting.play)
       else => ""
     })
   }
@@ -438,9 +502,11 @@ test "the seal, the habits and the towels agree with what's revealed" (seed: Int
   expect rounds.size == sitting.play.past.size
   for number, text in rounds { audit_reveal(text, sitting.play.past[number]) }
 
-  losers = rounds.map(text => audit_round(text))
-  counts = ["you", "Genzo", "Kumo", "Botan", "Tetsu"].map(
-    name => "{name} {4 - losers.count(loser => loser == name)}"
-  )
+  outcomes = rounds.map(text => audit_round(text))
+  counts = ["you", "Genzo", "Kumo", "Botan", "Tetsu"].map(name => {
+    won = outcomes.count(outcome => outcome.winner == name)
+    "{name} {4 + won - outcomes.count(outcome => outcome.loser == name)}"
+  })
+
   expect lines.has("Dry towels: {counts.join(", ")}.")
 }

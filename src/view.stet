@@ -17,7 +17,7 @@ pub type Lean = Size?
 
 pub data View { seat: Seat, bowls: Bowls, lean: Lean, bids: List<Bid> }
 
-// Returns the lowest amount that may be bid next, or none if only a challenge is left.
+// Returns the lowest amount that may be bid next, or none after the highest bid.
 pub fn View.lowest_bid(self) -> Total? {
   last = @bids.last() else return min_total
   Total.of(last.amount + 1)
