@@ -16,7 +16,8 @@ towels. When someone runs out, or after round 15, the driest wrestler wins. A ti
 Once someone has bid, you may instead call the *exact* total, from 5 to 25, whatever the last bid. A
 call takes no lean, and ends the round. If you're right you win a fresh towel, with no limit, and
 the last bidder goes into the sea if his bid was too high. If you're wrong, you alone go in. Whoever
-got wet opens the next round, or the caller if nobody did.
+got wet opens the next round, or the caller if nobody did. Your rivals call too, when they feel
+sure, so a good lean can fool one into the sea.
 
 After each bid the ring circles, and the seal slides toward the heavier pair, a foot for each bowl:
 

@@ -327,6 +327,8 @@ pub fn Game.play_rival(edit self) -> Event {
           spoken,
         )
       :challenge => result is :closed(record) and @is_after_closing(old self, :challenge, record)
+      :call(total) =>
+        result is :closed(record) and @is_after_closing(old self, :call(total), record)
     }
   }
 
@@ -339,6 +341,7 @@ pub fn Game.play_rival(edit self) -> Event {
     :raise(Raise { amount, starts_lean, gesture, believes }) =>
       Event.spoke(@speak(amount, starts_lean, Manner { gesture, believed: believes }))
     :challenge => Event.closed(@settle(:challenge))
+    :call(total) => Event.closed(@settle(:call(total)))
   } catch _ {
     panic("a rival's move is always allowed")
   }

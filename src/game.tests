@@ -63,7 +63,7 @@ fn finished(seed: Int, style: Style) -> Game {
   game
 }
 
-test "a game ends when someone runs out or after round 15, and each lost round cost one towel" (
+test "a game ends when someone runs out or after round 15, and the towels add up" (
   seed: u8,
   style: Style,
 ) {
@@ -72,14 +72,19 @@ test "a game ends when someone runs out or after round 15, and each lost round c
   expect (ran_out == 1 and game.past.size <= 15) or (ran_out == 0 and game.past.size == 15)
   for wrestler in everyone {
     towels = game.towels_of(wrestler)
-    expect towels == 4 - game.past.count(record => record.loser() == wrestler)
+    expect towels
+      == 4
+        + game.past.count(record => record.right_caller() == wrestler)
+        - game.past.count(record => record.loser() == wrestler)
     expect game.driest().has(wrestler) == (towels == game.towels.max())
   }
 
   for number, record in game.past {
     expect everyone.all(wrestler => record.order.has(wrestler))
       and record.manners.size == record.secrets.bids.size
-    if number > 0 { expect record.order[0] == game.past[number - 1].loser() }
+    if game.past.get(number - 1) is some(earlier) {
+      expect record.order[0] == (earlier.loser() else earlier.right_caller())
+    }
   }
 }
 
@@ -107,6 +112,12 @@ test "towels have no upper limit, and a game in which nobody gets wet still ends
   expect game.is_over() and game.towels == [19, 4, 4, 4, 4]
 }
 
+fn expect_same_closing(first: Event, second: Event) {
+  expect first is :closed(one)
+    and second is :closed(other)
+    and one.secrets.closing == other.secrets.closing
+}
+
 test "a rival's move is the same for any secrets that look the same to him" (
   seed: u8,
   lunch: Lunch,
@@ -124,7 +135,7 @@ test "a rival's move is the same for any secrets that look the same to him" (
       expect first.bid.amount == second.bid.amount and one.manners == other.manners
       expect one.round.view(1).lean == other.round.view(1).lean
     }
-    (first, second) => expect first is :closed(_) and second is :closed(_)
+    (first, second) => expect_same_closing(first, second)
   }
 }
 
@@ -139,7 +150,14 @@ test "a lean rate counts each bid up to and including the one that began the lea
   // You lean on your second bid, Genzo on his first, and Kumo makes two bids without.
   var play = Round([3; 5])
   for turn in 0..8 { play.bid(5 + turn, turn == 1 or turn == 5) }
-  record = Record { order: everyone, secrets: play.close(:challenge), manners: [] }
+
+  // Botan's challenge or call is no chance to lean.
+  record = Record {
+    order: everyone,
+    secrets: play.close(each(:challenge, :call(15), :call(16))),
+    manners: [],
+  }
+
   expect lean_rates(everyone, [record]) == [2.0 / 5.0, 2.0 / 4.0, 1.0 / 5.0, 1.0 / 4.0, 1.0 / 4.0]
 
   // A rate goes with the wrestler, wherever he sits next.
@@ -198,16 +216,16 @@ test "any rival may open the game, and the other seats come in any order" {
   expect orders.size == 4 * 24
 }
 
-// Returns the share of the rounds that the player loses in a hundred games. An even share is 0.2.
+// Returns the player's share of the dunkings in a hundred games. An even share is 0.2.
 fn share_of_losses(style: Style) -> F64 {
-  var rounds = 0, losses = 0
+  var dunkings = 0, losses = 0
   for seed in 0..100 {
     past = finished(seed, style).past
-    rounds += past.size
+    dunkings += past.count(record => record.loser() is not none)
     losses += past.count(record => record.loser() == :you)
   }
 
-  F64(losses) / F64(rounds)
+  F64(losses) / F64(dunkings)
 }
 
 test "the rivals beat anyone who ignores the seal" {
@@ -274,7 +292,7 @@ test "at any point in a game, other secrets change neither a rival's move nor hi
         expect first.bid.amount == second.bid.amount and game.manners.last() == other.manners.last()
         expect game.round.view(seat).lean == other.round.view(seat).lean
       }
-      (first, second) => expect first is :closed(_) and second is :closed(_)
+      (first, second) => expect_same_closing(first, second)
     }
 
     expect game.whims.next() == other.whims.next()

@@ -188,3 +188,24 @@ test "a call that comes too early is answered as a challenge is" with scenarios 
     check_refused(["", "challenge it", ""], your_opening, "x 15", advice, ["5", "c", ""])
   })
 }
+
+test "a rival who is certain calls, and the round counts in recall" with scenarios {
+  with_game(() => {
+    output = output_of(38, ["", "13", "recall genzo", ""])
+    expect output.contains(
+      `Genzo calls the total. "Indulge an old man, friends. It was exactly 10."`
+    )
+    expect output.contains("the bid of 13 was too high.\nThe call of exactly 10 was right.")
+    expect output.contains("Manner\n  1      2    9, opening   yes       began    -\n\n")
+    check_second_round(output, "you 3, Genzo 5, Kumo 4, Botan 4, Tetsu 4", "you")
+  })
+}
+
+test "a lean can fool a rival into a wrong call" with scenarios {
+  with_game(() => {
+    output = output_of(38, ["", "13 lean", ""])
+    expect output.contains("With 10 bowls eaten, the bid of 13 was too high.")
+    expect output.contains("The call of exactly 15 was wrong.\nGenzo skids")
+    check_second_round(output, "you 4, Genzo 3, Kumo 4, Botan 4, Tetsu 4", "Genzo")
+  })
+}

@@ -99,8 +99,9 @@ pub fn Odds.new(seen: View, rates: LeanRates) -> Odds {
   Odds { weights }
 }
 
+pub fn Odds.chance_of_at_least(self, amount: Total) -> F64 { @chance(@weights[amount..].sum()) }
+pub fn Odds.chance_of_exactly(self, total: Total) -> F64 { @chance(@weights[total]) }
+
 // The chance is rounded to twelve places, so that the error in the sums can't take one that's
 // exactly on a mark, such as a half, to just below it.
-pub fn Odds.chance_of_at_least(self, amount: Total) -> F64 {
-  (@weights[amount..].sum() / @weights.sum() * 1e12).round() / 1e12
-}
+fn Odds.chance(self, weight: F64) -> F64 { (weight / @weights.sum() * 1e12).round() / 1e12 }

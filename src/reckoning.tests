@@ -134,12 +134,15 @@ fn expect_exact_odds(seen: View, rates: ExactRates) {
   odds = Odds(seen, float_rates)
   weights = model_weights(seen, rates)
   for amount in 5..=25 {
-    chance = odds.chance_of_at_least(amount)
-    (part, whole) = (weights[amount..].sum(), weights.sum())
-    expect (chance - F64(part) / F64(whole)).abs() < 1e-9
-    for percent in 1..100 {
-      expect (chance >= F64(percent) / 100.0) == (100 * part >= percent * whole)
-    }
+    expect_chance(odds.chance_of_at_least(amount), weights[amount..].sum(), weights.sum())
+    expect_chance(odds.chance_of_exactly(amount), weights[amount], weights.sum())
+  }
+}
+
+fn expect_chance(chance: F64, part: Int, whole: Int) {
+  expect (chance - F64(part) / F64(whole)).abs() < 1e-9
+  for percent in 1..100 {
+    expect (chance >= F64(percent) / 100.0) == (100 * part >= percent * whole)
   }
 }
 
@@ -172,4 +175,11 @@ test "a chance that's exactly on a mark reaches it, whatever the lunch" {
       expect_exact_odds(seen, ExactRates { leans: [1; 5], out_of: 3 })
     }
   }
+}
+
+test "in the game with seed 38, a lean takes Genzo from a sure 10 to 15 at 82 in 100" {
+  (leans, total, percent) = each((false, 10, 100.0), (true, 15, 82.0))
+  var play = Round([2, 1, 2, 4, 1])
+  for amount in 9..=13 { play.bid(amount, amount == 9 or (leans and amount == 13)) }
+  expect (Odds(play.view(0), [1.0 / 3.0; 5]).chance_of_exactly(total) * 100.0).round() == percent
 }

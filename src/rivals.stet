@@ -7,7 +7,10 @@ import ./view { Total, View }
 // A bid, with what went with it. Only the amount and the gesture are seen at the time.
 pub data Raise { amount: Total, starts_lean: Bool, gesture: Gesture?, believes: Bool }
 
-pub type Move = raise(Raise) | challenge
+pub type Move = raise(Raise) | challenge | call(Total)
+
+// He calls any total that's at least this likely.
+const chance_worth_calling = 0.75
 
 // A false bid only loses if it's challenged, which is about this likely.
 const chance_of_being_caught = 0.85
@@ -46,6 +49,12 @@ pub fn choose(rival: Rival, seen: View, rates: LeanRates, edit whims: Rng) -> Mo
   claim if result is :raise(raise) and raise.starts_lean { seen.lean is none }
   claim if result is :raise(raise) { keeps_habits(rival, seen, raise) }
 
+  // After a bid, he calls just when his odds give a total three chances in four, and names it.
+  claim if result is :call(total) { Odds(seen, rates).chance_of_exactly(total) >= 0.75 }
+  claim if not seen.bids.is_empty() and result is not :call(_) {
+    every total in 5..26 { not (Odds(seen, rates).chance_of_exactly(total) >= 0.75) }
+  }
+
   // He believes a bid just when his own odds give it a half or better.
   claim if result is :raise(raise) {
     raise.believes == (Odds(seen, rates).chance_of_at_least(raise.amount) >= 0.5)
@@ -58,6 +67,8 @@ pub fn choose(rival: Rival, seen: View, rates: LeanRates, edit whims: Rng) -> Mo
   }
 
   odds = Odds(seen, rates)
+  if not seen.bids.is_empty() and total_to_call(odds) is some(total) { return :call(total) }
+
   lowest = seen.lowest_bid() else return :challenge
   if seen.bids.last() is some(last) and is_challenge_safer(odds, last.amount, lowest) {
     return :challenge
@@ -75,6 +86,14 @@ pub fn choose(rival: Rival, seen: View, rates: LeanRates, edit whims: Rng) -> Mo
 
   believes = odds.chance_of_at_least(amount) >= 0.5
   :raise(raise_by_habit(rival, seen, amount, believes, has_whim: whims.chance(0.5)))
+}
+
+fn total_to_call(odds: Odds) -> Total? {
+  for total in view.min_total..=view.max_total {
+    if odds.chance_of_exactly(total) >= chance_worth_calling { return total }
+  }
+
+  none
 }
 
 fn is_challenge_safer(odds: Odds, last: Total, lowest: Total) -> Bool {

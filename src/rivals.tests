@@ -21,10 +21,10 @@ test "he doesn't bid 25 on four bowls while 24 may be false" (rival: Rival, seed
   for amount in [12, 14, 16, 17, 18, 24] { play.bid(amount, amount == 12 or amount == 17) }
   (seen, rates) = (play.view(1), [0.5, 0.5, 0.2, 0.5, 0.2])
   expect 0.85 < Odds(seen, rates).chance_of_at_least(24) < 1.0
-  expect choose(rival, seen, rates, edit whims) == :challenge
+  expect choose(rival, seen, rates, edit whims) == :call(24)
 }
 
-test "after a bid of 24, he picks whichever of his two moves is less likely to lose" {
+test "after a bid of 24, he calls, or picks whichever other move is less likely to lose" {
   (rate, bid_count) = (each(0.05, 0.3), each(1..=6))
 
   // The bits say who ate four bowls and not five, and who leans.
@@ -42,6 +42,7 @@ test "after a bid of 24, he picks whichever of his two moves is less likely to l
     expect match choose(:genzo, seen, [rate; 5], edit whims) {
       :challenge => challenge_loses <= bid_loses
       :raise(_) => bid_loses <= challenge_loses
+      :call(total) => odds.chance_of_exactly(total) >= 0.75
     }
   }
 }
@@ -50,9 +51,29 @@ test "he reads the seal: the same bids and the same lunch, but other tips" (
   rival: Rival,
   seed: u8,
 ) {
-  expect move_after(rival, [1, 2, 1, 2, 3], [8, 9, 10, 13], seed) == :challenge
-  expect move_after(rival, [5, 4, 5, 4, 3], [8, 9, 10, 13], seed)
-    is :raise(Raise { amount: 21, .. })
+  expect move_after(rival, [1, 2, 1, 2, 3], [8, 9, 10, 13], seed) == :call(9)
+  expect move_after(rival, [5, 4, 5, 4, 3], [8, 9, 10, 13], seed) == :call(21)
+
+  // Two tips aren't enough for a call.
+  expect move_after(rival, [1, 1, 3, 1, 1], [8, 17], seed) == :challenge
+  expect move_after(rival, [5, 5, 3, 5, 5], [8, 17], seed) is :raise(_)
+}
+
+test "he may call after a bid of 25" (rival: Rival, lunch: Lunch, seed: u8) {
+  expect move_after(rival, lunch, [8, 9, 10, 25], seed) == :call(lunch.sum())
+}
+
+test "he calls on exactly three chances in four, and not on a little less" (
+  rival: Rival,
+  seed: u8,
+) {
+  var play = Round([3, 5, 1, 2, 1]), whims = random.new(seed)
+  for amount in [5, 6, 7] { play.bid(amount, false) }
+  seen = play.view(3)
+  expect Odds(seen, [0.25; 5]).chance_of_exactly(12) == 0.75
+  expect choose(rival, seen, [0.25; 5], edit whims) == :call(12)
+  expect 0.74 < Odds(seen, [0.251; 5]).chance_of_exactly(12) < 0.75
+  expect choose(rival, seen, [0.251; 5], edit whims) is :raise(_)
 }
 
 test "Kumo hiccups when he believes his bid, and not when he's bluffing" {
