@@ -37,6 +37,7 @@ bowl for the rest of the round. When the round ends, every tip is shown again wi
 | `exactly 16` or `x 16` | call the exact total |
 | `think` or `t` | work out the total from the seal, supposing that no rival leans |
 | `think kumo 13` | the same, if Kumo leaned from his first bid, and so did whoever bid 13 |
+| `think any` | the same, if each rival you haven't suspected may have leaned from any one bid, or not at all |
 | `recall kumo` | list a rival's past bids, to spot his habit |
 | `help`, `quit` | see the rules, or leave |
 

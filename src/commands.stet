@@ -1,13 +1,13 @@
 // Reads what the player types.
 import ./stable { Rival }
-import ./thinking { Suspicion }
+import ./thinking { Guess, Suspicion }
 import ./view { Total }
 
 pub type Command =
   | bid(amount: Total, starts_lean: Bool)
   | challenge(named: Total?)
   | call(Total)
-  | think(List<Suspicion>)
+  | think(Guess)
   | recall(Rival)
   | help
   | quit
@@ -29,7 +29,7 @@ pub fn parse(line: Str) -> Command {
     ["challenge" | "c" | "doubt", number] => :challenge(parse_total(number))
     ["exactly" | "x", number] if is_number(number) => :call(parse_total(number))
     ["exactly" | "x", ..] => fail Mistake.call_without_total
-    ["think" | "t", ..] => :think(words[1..].map(word => parse_suspicion(word)))
+    ["think" | "t", ..] => :think(parse_guess(words[1..]))
     ["recall" | "r", name] => :recall(parse_rival(name))
     ["recall" | "r", ..] => fail Mistake.recall_without_rival
     ["help" | "h" | "?"] => :help
@@ -46,6 +46,19 @@ fn parse_bid(words: [Str]) -> Command {
     [number, "lean" | "l"] | ["lean" | "l", number] => :bid(parse_total(number), true)
     else => fail Mistake.unknown
   }
+}
+
+fn parse_guess(words: [Str]) -> Guess {
+  var guess = Guess {}
+  for word in words {
+    if word == "any" {
+      guess.others_may_lean = true
+    } else {
+      guess.suspicions.push(parse_suspicion(word))
+    }
+  }
+
+  guess
 }
 
 fn parse_suspicion(word: Str) -> Suspicion {
@@ -94,7 +107,8 @@ test "a call names one total" {
   }
 }
 
-expect parse("think Genzo 12") == :think([:rival(:genzo), :bid(12)])
+expect parse("think Genzo 12") == :think(Guess { suspicions: [:rival(:genzo), :bid(12)] })
+expect parse("t ANY 12 any") == :think(Guess { suspicions: [:bid(12)], others_may_lean: true })
 expect parse("recall KUMO") == :recall(:kumo)
 expect parse("recall") fails :recall_without_rival
 expect parse("think seal") fails :unknown_rival

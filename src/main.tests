@@ -209,3 +209,23 @@ test "a lean can fool a rival into a wrong call" with scenarios {
     check_second_round(output, "you 4, Genzo 3, Kumo 4, Botan 4, Tetsu 4", "Genzo")
   })
 }
+
+// Returns the answer to a line that's typed on the first turn with seed 3, up to the same prompt.
+fn thought(line: Str) -> Text {
+  output = output_of(3, ["", line])
+  [_, answer, _] = output.split_text(first_turn).list() else panic("the prompt should come twice")
+  answer.trim()
+}
+
+test "think any allows for every lean that isn't suspected" with scenarios {
+  with_game(() => {
+    expect thought("think any") == """
+      Suppose that each rival may have leaned from any one of his bids, or not at
+      all.
+        Bowls: Botan 1-5, Tetsu 2-3, Kumo 1-3, Genzo 3-5, you 5
+        Total:  12  13  14  15  16  18  19  20  21
+        Ways:    1   2   1   1   1   1   1   1   1
+      """
+    expect thought("think any tetsu").ends_with("Total:  13  14  15  16\n  Ways:    1   1   1   1")
+  })
+}

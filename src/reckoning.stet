@@ -81,6 +81,24 @@ pub fn leans_that_fit(seen: View) -> List<Leans> {
     .filter(leans => not lunches_that_fit(seen, leans).is_empty())
 }
 
+// Returns each lunch that fits these leans, if the other rivals may have leaned too.
+pub fn lunches_that_may_fit(seen: View, supposed: Leans) -> List<Lunch> {
+  var fitting = Set<Lunch>()
+  for story in stories(seen, [0.5; ring_size]) {
+    if includes(story.leans, supposed) { fitting.extend(lunches_that_fit(seen, story.leans)) }
+  }
+
+  fitting.keys()
+}
+
+fn includes(leans: Leans, supposed: Leans) -> Bool {
+  for seat, lean in supposed {
+    if lean is not none and leans[seat] != lean { return false }
+  }
+
+  true
+}
+
 // How likely each total is, in proportion to the others.
 pub type Odds { weights: [F64; max_total + 1] }
 

@@ -33,6 +33,8 @@ const rules = """
     think (t)      work out the total from the seal, if no rival is leaning
     think kumo 14  the same, if Kumo leaned from his first bid, and so did
                    whoever bid 14
+    think any      the same, if each rival that you haven't suspected may have
+                   leaned from any one of his bids, or not at all
     recall kumo    list how a rival bid in earlier rounds, to spot his habit
     help, quit
   """
@@ -146,8 +148,8 @@ fn Session.obey(edit self, command: Command) -> Lines {
   }
 
   // What `think` and `recall` say comes from the player's own view and from finished rounds.
-  claim if succeeds and command is :think(suspicions) and old @stage == :your_turn {
-    result == thinking.think((old @play).order, (old @play).your_view(), suspicions)
+  claim if succeeds and command is :think(guess) and old @stage == :your_turn {
+    result == thinking.think((old @play).order, (old @play).your_view(), guess)
   }
 
   claim if command is :recall(rival) {
@@ -167,7 +169,7 @@ fn Session.obey(edit self, command: Command) -> Lines {
       lean_note: Lines = if starts_lean { ["", "You ease your weight outward."] } else { [] }
       lean_note + narration.bid(@play, spoken) + @play_rivals()
     }
-    :think(suspicions) => thinking.think(@play.order, @play.your_view(), suspicions)
+    :think(guess) => thinking.think(@play.order, @play.your_view(), guess)
     // allow(slow-guard): it looks at five towel counts.
     :challenge(named) => @finish_round(@play.challenge(named))
     // allow(slow-guard): it looks at five towel counts.

@@ -117,6 +117,7 @@ table Typed | line: Str {
   call      | "x 15"
   think     | "think"
   suspect   | "think genzo tetsu"
+  think_any | "think any"
   recall    | "recall botan"
   help      | "help"
 }
@@ -249,7 +250,8 @@ test "a line that makes no move gets the same answer whatever is hidden" (seed: 
     seen = sitting.play.your_view()
     other = Session { ..sitting, play: game.lookalike(sitting.play, seen.seat, pick) }
     var lines: List<Text> = [
-      "think", "think genzo", "think 13", "recall kumo", "help", "stew", "26", "x", "x 26", "quit",
+      "think", "think genzo", "think 13", "think any", "recall kumo", "help", "stew", "26", "x",
+      "x 26", "quit",
     ]
     if seen.bids.last() is some(last) {
       lines.push("{last.amount}")

@@ -11,17 +11,30 @@ pub type Suspicion = rival(Rival) | bid(Total)
 
 pub type Groundless = has_not_bid(Rival) | no_such_bid(Total)
 
-pub fn think(order: Order, seen: View, suspicions: [Suspicion]) -> Lines {
-  leans = supposed_leans(order, seen, suspicions)
-  lunches = reckoning.lunches_that_fit(seen, leans)
-  findings = if lunches.is_empty() {
-    ["No lunch would move the seal like that. The simplest suspicions that fit:"]
-      + simplest_suspicions(order, seen)
+// All that the player asks to suppose.
+pub data Guess {
+  suspicions: List<Suspicion> = [],
+  others_may_lean: Bool = false,  // Each rival who isn't suspected may have leaned from any bid.
+}
+
+pub fn think(order: Order, seen: View, guess: Guess) -> Lines {
+  leans = supposed_leans(order, seen, guess.suspicions)
+  lunches = if guess.others_may_lean {
+    reckoning.lunches_that_may_fit(seen, leans)
   } else {
-    [helpings(order, lunches)] + totals(lunches)
+    reckoning.lunches_that_fit(seen, leans)
   }
 
-  [""] + narration.wrapped(supposition(order, seen, leans)) + findings
+  findings: Lines = if not lunches.is_empty() {
+    [helpings(order, lunches)] + totals(lunches)
+  } else if guess.others_may_lean {
+    ["Nothing fits all of that."]
+  } else {
+    ["No lunch would move the seal like that. The simplest suspicions that fit:"]
+      + simplest_suspicions(order, seen)
+  }
+
+  [""] + narration.wrapped(supposition(order, seen, leans, guess)) + findings
 }
 
 fn supposed_leans(order: Order, seen: View, suspicions: [Suspicion]) -> Leans {
@@ -73,13 +86,21 @@ fn simplest_suspicions(order: Order, seen: View) -> Lines {
   })
 }
 
-fn supposition(order: Order, seen: View, leans: Leans) -> Text {
+fn supposition(order: Order, seen: View, leans: Leans, guess: Guess) -> Text {
   suspects = rivals_turns(seen, leans).map(turn => {
     "{narration.name(order[floe.speaker(turn)])} has leaned since bidding {seen.bids[turn].amount}"
   })
 
-  if suspects.is_empty() { return "Suppose that no rival is leaning." }
-  "Suppose that {narration.listed(suspects)}."
+  who = if suspects.is_empty() { "rival" } else { "other rival" }
+  the_rest = if guess.others_may_lean {
+    "each {who} may have leaned from any one of his bids, or not at all"
+  } else {
+    "no {who} is leaning"
+  }
+
+  if suspects.is_empty() { return "Suppose that {the_rest}." }
+  if not guess.others_may_lean { return "Suppose that {narration.listed(suspects)}." }
+  "Suppose that {narration.listed(suspects)}, and that {the_rest}."
 }
 
 fn helpings(order: Order, lunches: [Lunch]) -> Text {

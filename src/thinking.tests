@@ -1,3 +1,4 @@
+import ./commands
 import ./round { Round }
 import ./stable { everyone }
 
@@ -9,7 +10,7 @@ fn seen_after(bids: [(Total, Bool)]) -> View {
 }
 
 test "one tip narrows the lunches" {
-  expect think(everyone, seen_after([(8, false)]), [])[1..] == [
+  expect think(everyone, seen_after([(8, false)]), Guess {})[1..] == [
     "Suppose that no rival is leaning.",
     "  Bowls: you 1, Genzo 3-5, Kumo 3-5, Botan 1-5, Tetsu 1-3",
     "  Total:  11  12  13  14  15  16  17  18  19",
@@ -19,25 +20,67 @@ test "one tip narrows the lunches" {
 
 test "the right suspicion finds the truth, and the player's own lean is allowed for" {
   seen = seen_after([(8, true), (9, true), (10, false), (11, false), (12, false)])
-  expect think(everyone, seen, [each(:rival(:genzo), :bid(9))])[1..] == [
+  expect think(everyone, seen, Guess { suspicions: [each(:rival(:genzo), :bid(9))] })[1..] == [
     "Suppose that Genzo has leaned since bidding 9.",
     "  Bowls: you 1, Genzo 5, Kumo 4, Botan 3, Tetsu 2",
     "  Total:  15",
     "  Ways:    1",
   ]
-  expect think(everyone, seen, [])[2].starts_with("No lunch would")
+  expect think(everyone, seen, Guess {})[2].starts_with("No lunch would")
 }
 
 test "a wrong suspicion is answered with the simplest ones that fit" {
   faked = seen_after([(8, true), (9, true), (10, false), (11, false), (12, false)])
-  expect think(everyone, faked, [])[3..] == ["  think 9  (Genzo leaning)"]
+  expect think(everyone, faked, Guess {})[3..] == ["  think 9  (Genzo leaning)"]
 
   honest = seen_after([(8, false), (9, false), (10, false), (11, false), (12, false)])
-  expect think(everyone, honest, [:bid(9)])[3..] == ["  think  (no rival leaning)"]
+  expect think(everyone, honest, Guess { suspicions: [:bid(9)] })[3..]
+    == ["  think  (no rival leaning)"]
 }
 
 test "only a rival's bid can be suspected" {
   seen = seen_after([(8, false), (9, false)])
-  expect think(everyone, seen, [:rival(:kumo)]) fails :has_not_bid(:kumo)
-  expect think(everyone, seen, [:bid(each(8, 10))]) fails :no_such_bid(_)
+  expect think(everyone, seen, Guess { suspicions: [:rival(:kumo)] }) fails :has_not_bid(:kumo)
+  expect think(everyone, seen, Guess { suspicions: [:bid(each(8, 10))] }) fails :no_such_bid(_)
+}
+
+fn answer(seen: View, line: Str) -> Lines {
+  :think(guess) = commands.parse(line) else panic("it's a line that begins with think")
+  think(everyone, seen, guess)[1..]
+}
+
+test "with any, a suspect's lean is still held to its bid" {
+  honest = seen_after([(8, false), (9, false), (10, false), (11, false), (12, false), (13, false)])
+  expect answer(honest, each("think any 9", "think genzo any")) == [
+    "Suppose that Genzo has leaned since bidding 9, and that each other rival may",
+    "have leaned from any one of his bids, or not at all.",
+    "Nothing fits all of that.",
+  ]
+}
+
+type BidCount = Int where 0 <= it <= 21
+
+fn played(lunch: Lunch, wants_to_lean: [Bool]) -> Round {
+  var play = Round(lunch)
+  for turn, wants in wants_to_lean {
+    play.bid(5 + turn, wants and play.view(play.speaker()).lean is none)
+  }
+
+  play
+}
+
+test "plain think any includes the real total and everyone's real bowls" (
+  lunch: Lunch,
+  wants_to_lean: [Bool; 21],
+  bid_count: BidCount,
+  seat: floe.Seat,
+) {
+  seen = played(lunch, wants_to_lean[..bid_count]).view(seat)
+  lines = answer(seen, "think any")
+  [bowls, amounts, _] = lines.last_items(3) else panic("there are three lines of findings")
+  expect amounts.starts_with("  Total:") and amounts.words().has("{lunch.sum()}")
+  for at, part in bowls.split(',').list() {
+    digits = part.bytes.filter_map(byte => byte.to_digit(10))
+    expect digits[0] <= lunch[at] <= digits[digits.size - 1]
+  }
 }
