@@ -38,8 +38,12 @@ bowl for the rest of the round. When the round ends, every tip is shown again wi
 | `think` or `t` | work out the total from the seal, supposing that no rival leans |
 | `think kumo 13` | the same, if Kumo leaned from his first bid, and so did whoever bid 13 |
 | `think any` | the same, if each rival you haven't suspected may have leaned from any one bid, or not at all |
+| `think botan=4` | the same, if Botan ate 4 bowls, or with `botan=1-3`, from 1 to 3 |
 | `recall kumo` | list a rival's past bids, to spot his habit |
 | `help`, `quit` | see the rules, or leave |
+
+The words after `think` mix in any order, as in `think any kumo botan=1-3`, and all apply together.
+It counts each lunch that fits once.
 
 Each rival has a habit that's the same in every game. NOTES.md gives them away.
 

@@ -1,7 +1,7 @@
 // Reads what the player types.
 import ./stable { Rival }
-import ./thinking { Guess, Suspicion }
-import ./view { Total }
+import ./thinking { Guess, Limit, Suspicion }
+import ./view { Bowls, Total }
 
 pub type Command =
   | bid(amount: Total, starts_lean: Bool)
@@ -17,6 +17,7 @@ pub table Mistake      | advice: Str {
   impossible_total     | "Everyone ate from 1 to 5 bowls, so a bid is from 5 to 25."
   lean_without_bid     | "A lean goes with a bid: type the number and then \"lean\"."
   call_without_total   | "Name the total, as in \"exactly 16\"."
+  impossible_bowls     | "Give his bowls from 1 to 5, as in \"botan=4\" or \"botan=1-3\"."
   recall_without_rival | "Name a rival, as in \"recall kumo\"."
   unknown_rival        | "Your rivals are Genzo, Kumo, Botan and Tetsu."
 }
@@ -53,12 +54,27 @@ fn parse_guess(words: [Str]) -> Guess {
   for word in words {
     if word == "any" {
       guess.others_may_lean = true
+    } else if word.cut('=') is (name, some(range)) {
+      guess.limits.push_unique(parse_limit(name, range))
     } else {
       guess.suspicions.push(parse_suspicion(word))
     }
   }
 
   guess
+}
+
+fn parse_limit(name: Str, range: Str) -> Limit {
+  rival = parse_rival(name)
+  (first, second) = range.cut('-')
+  (least, most) = (parse_bowls(first), parse_bowls(second else first))
+  if least > most { fail Mistake.impossible_bowls }
+  Limit { rival, least, most }
+}
+
+fn parse_bowls(word: Str) -> Bowls {
+  number = word.parse_digits(10) else fail Mistake.impossible_bowls
+  Bowls.of(number) else fail Mistake.impossible_bowls
 }
 
 fn parse_suspicion(word: Str) -> Suspicion {
@@ -112,6 +128,22 @@ expect parse("t ANY 12 any") == :think(Guess { suspicions: [:bid(12)], others_ma
 expect parse("recall KUMO") == :recall(:kumo)
 expect parse("recall") fails :recall_without_rival
 expect parse("think seal") fails :unknown_rival
+
+test "a limit names a rival and his bowls" {
+  limit = Limit { rival: :botan, least: 4, most: 4 }
+  expect parse(each("t botan=4", "t BOTAN=4-4", "t botan=4 botan=4"))
+    == :think(Guess { limits: [limit] })
+  for range in [
+    "", "0", "6", "3-1", "0-3", "1-6", "-", "-3", "3-", "1-2-3", "=4", "+4", "2.5", "four",
+    "99999999999999999999",
+  ] {
+    expect parse("think botan={range}") fails :impossible_bowls
+  }
+
+  for word in ["you=5", "=4", "13=4", "any=1", "seal=9"] {
+    expect parse("think {word}") fails :unknown_rival
+  }
+}
 
 test "each mistake gets its own advice" {
   expect parse(each("4", "26", "99999999999999999999")) fails :impossible_total

@@ -229,3 +229,50 @@ test "think any allows for every lean that isn't suspected" with scenarios {
     expect thought("think any tetsu").ends_with("Total:  13  14  15  16\n  Ways:    1   1   1   1")
   })
 }
+
+test "limits on bowls all apply together, and are all said" with scenarios {
+  with_game(() => {
+    expect thought("think BOTAN=1-3 any")
+      .ends_with("Total:  12  13  14  15  16  18\n  Ways:    1   2   1   1   1   1")
+    expect thought("think tetsu any botan=1-3 botan=3-5") == """
+      Suppose that Tetsu has leaned since bidding 13, and that each other rival may
+      have leaned from any one of his bids, or not at all, and that Botan ate 1 to 3
+      bowls, and that Botan ate 3 to 5 bowls.
+        Bowls: Botan 3, Tetsu 2, Kumo 2, Genzo 4, you 5
+        Total:  16
+        Ways:    1
+      """
+  })
+}
+
+test "think says when nothing fits its limits" with scenarios {
+  with_game(() => {
+    expect thought("think tetsu genzo botan=4-5") == """
+      Suppose that Tetsu has leaned since bidding 13 and Genzo has leaned since
+      bidding 15, and that no other rival is leaning, and that Botan ate 4 to 5
+      bowls.
+      Nothing fits all of that.
+      """
+    expect thought("think any kumo=1 kumo=2")
+      .ends_with("Kumo ate 1 bowl, and that Kumo ate 2 bowls.\nNothing fits all of that.")
+    expect thought("think botan=3")
+      == "Suppose that no rival is leaning, and that Botan ate 3 bowls.\nNothing fits all of that."
+  })
+}
+
+test "a limit that can't be read gets advice" with scenarios {
+  with_game(() => {
+    advice = `Give his bowls from 1 to 5, as in "botan=4" or "botan=1-3".`
+    for line in ["think botan=6", "think botan=3-1", "think botan="] {
+      check_refused([""], first_turn, line, advice, ["c"])
+    }
+
+    check_refused(
+      [""],
+      first_turn,
+      "think you=5",
+      "Your rivals are Genzo, Kumo, Botan and Tetsu.",
+      ["c"],
+    )
+  })
+}

@@ -35,6 +35,8 @@ const rules = """
                    whoever bid 14
     think any      the same, if each rival that you haven't suspected may have
                    leaned from any one of his bids, or not at all
+    think botan=4  the same, if Botan ate 4 bowls. A range works too, and all
+                   these words mix in any order: "think any kumo botan=1-3"
     recall kumo    list how a rival bid in earlier rounds, to spot his habit
     help, quit
   """

@@ -118,6 +118,7 @@ table Typed | line: Str {
   think     | "think"
   suspect   | "think genzo tetsu"
   think_any | "think any"
+  limits    | "think any genzo=1-4 kumo=2-5 botan=1-5 tetsu=1-4 tetsu=2-5"
   recall    | "recall botan"
   help      | "help"
 }
@@ -250,8 +251,19 @@ test "a line that makes no move gets the same answer whatever is hidden" (seed: 
     seen = sitting.play.your_view()
     other = Session { ..sitting, play: game.lookalike(sitting.play, seen.seat, pick) }
     var lines: List<Text> = [
-      "think", "think genzo", "think 13", "think any", "recall kumo", "help", "stew", "26", "x",
-      "x 26", "quit",
+      "think",
+      "think genzo",
+      "think 13",
+      "think any",
+      "think any tetsu=2-3",
+      "think kumo=1",
+      "recall kumo",
+      "help",
+      "stew",
+      "26",
+      "x",
+      "x 26",
+      "quit",
     ]
     if seen.bids.last() is some(last) {
       lines.push("{last.amount}")

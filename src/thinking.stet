@@ -4,30 +4,41 @@ import ./game { Order }
 import ./narration { Lines }
 import ./reckoning { Leans, Lunch }
 import ./stable { Rival }
-import ./view { Total, View }
+import ./view { Bowls, Total, View }
 
 // A rival who may have leaned: from his first bid, or from the bid of this amount.
 pub type Suspicion = rival(Rival) | bid(Total)
 
 pub type Groundless = has_not_bid(Rival) | no_such_bid(Total)
 
+// What a rival is supposed to have eaten.
+pub data Limit { rival: Rival, least: Bowls, most: Bowls } where least <= most
+
 // All that the player asks to suppose.
 pub data Guess {
   suspicions: List<Suspicion> = [],
   others_may_lean: Bool = false,  // Each rival who isn't suspected may have leaned from any bid.
+  limits: List<Limit> = [],
 }
+
+fn Guess.has_only_suspicions(self) -> Bool { not @others_may_lean and @limits.is_empty() }
 
 pub fn think(order: Order, seen: View, guess: Guess) -> Lines {
   leans = supposed_leans(order, seen, guess.suspicions)
-  lunches = if guess.others_may_lean {
+  var lunches = if guess.others_may_lean {
     reckoning.lunches_that_may_fit(seen, leans)
   } else {
     reckoning.lunches_that_fit(seen, leans)
   }
 
+  for limit in guess.limits {
+    seat = seat_of(order, limit.rival)
+    lunches.retain(lunch => limit.least <= lunch[seat] <= limit.most)
+  }
+
   findings: Lines = if not lunches.is_empty() {
     [helpings(order, lunches)] + totals(lunches)
-  } else if guess.others_may_lean {
+  } else if not guess.has_only_suspicions() {
     ["Nothing fits all of that."]
   } else {
     ["No lunch would move the seal like that. The simplest suspicions that fit:"]
@@ -35,6 +46,10 @@ pub fn think(order: Order, seen: View, guess: Guess) -> Lines {
   }
 
   [""] + narration.wrapped(supposition(order, seen, leans, guess)) + findings
+}
+
+fn seat_of(order: Order, rival: Rival) -> floe.Seat {
+  order.find(:rival(rival)) else panic("everyone has a seat")
 }
 
 fn supposed_leans(order: Order, seen: View, suspicions: [Suspicion]) -> Leans {
@@ -52,7 +67,7 @@ fn supposed_leans(order: Order, seen: View, suspicions: [Suspicion]) -> Leans {
 fn suspected_turn(order: Order, seen: View, suspicion: Suspicion) -> Size {
   match suspicion {
     :rival(rival) => {
-      first_turn = order.find(:rival(rival)) else panic("everyone has a seat")
+      first_turn = seat_of(order, rival)
       if first_turn >= seen.bids.size { fail Groundless.has_not_bid(rival) }
       first_turn
     }
@@ -91,16 +106,23 @@ fn supposition(order: Order, seen: View, leans: Leans, guess: Guess) -> Text {
     "{narration.name(order[floe.speaker(turn)])} has leaned since bidding {seen.bids[turn].amount}"
   })
 
+  var clauses = List<Text>()
+  if not suspects.is_empty() { clauses.push(narration.listed(suspects)) }
+
   who = if suspects.is_empty() { "rival" } else { "other rival" }
-  the_rest = if guess.others_may_lean {
-    "each {who} may have leaned from any one of his bids, or not at all"
-  } else {
-    "no {who} is leaning"
+  if guess.others_may_lean {
+    clauses.push("each {who} may have leaned from any one of his bids, or not at all")
+  } else if suspects.is_empty() or not guess.has_only_suspicions() {
+    clauses.push("no {who} is leaning")
   }
 
-  if suspects.is_empty() { return "Suppose that {the_rest}." }
-  if not guess.others_may_lean { return "Suppose that {narration.listed(suspects)}." }
-  "Suppose that {narration.listed(suspects)}, and that {the_rest}."
+  clauses += guess.limits.map(limit => limit_clause(limit))
+  "Suppose that {clauses.join(", and that ")}."
+}
+
+fn limit_clause(limit: Limit) -> Text {
+  from = if limit.least < limit.most { "{limit.least} to " } else { "" }
+  "{limit.rival.title} ate {from}{narration.bowls(limit.most)}"
 }
 
 fn helpings(order: Order, lunches: [Lunch]) -> Text {

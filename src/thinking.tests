@@ -84,3 +84,65 @@ test "plain think any includes the real total and everyone's real bowls" (
     expect digits[0] <= lunch[at] <= digits[digits.size - 1]
   }
 }
+
+// A slow model, which plays the round again with this lunch. A rival leans just when the seal would
+// otherwise miss its mark. Returns the leans, or none if no leans explain the lunch.
+fn model_leans(seen: View, lunch: Lunch) -> Leans? {
+  var play = Round(lunch), leans: Leans = [none; 5]
+  for turn, bid in seen.bids {
+    var upright = copy play
+    upright.bid(bid.amount, false)
+    seat = turn % 5
+    starts_lean = if seat == seen.seat {
+      seen.lean == turn
+    } else {
+      leans[seat] is none and upright.bids[turn] != bid
+    }
+
+    if starts_lean { leans[seat] = turn }
+    play.bid(bid.amount, starts_lean)
+    if play.bids[turn] != bid { return none }
+  }
+
+  leans
+}
+
+test "any mix of words finds the lunches that a slow model does" (
+  real: Lunch,
+  wants_to_lean: [Bool; 21],
+  bid_count: BidCount,
+  suspected: [Bool; 4],
+  others_may_lean: Bool,
+  limits: [Limit?; 2],
+) {
+  set_time_limit(120s)
+  seen = played(real, wants_to_lean[..bid_count]).view(0)
+  var guess = Guess { others_may_lean, limits: limits.filter_map(limit => limit) }
+  var supposed: Leans = [none; 5]
+  for seat in 1..min(5, bid_count) {
+    if not suspected[seat - 1] { continue }
+    guess.suspicions.push(:rival(Rival.all[seat - 1]))
+    supposed[seat] = seat
+  }
+
+  var due = List<Lunch>()
+  for code in 0..625 {
+    lunch: Lunch = [real[0], code % 5 + 1, code / 5 % 5 + 1, code / 25 % 5 + 1, code / 125 + 1]
+    leans = model_leans(seen, lunch) else continue
+    has_the_leans = [1, 2, 3, 4].all(
+      seat => leans[seat] == supposed[seat] or (others_may_lean and supposed[seat] is none)
+    )
+    has_the_bowls =
+      guess.limits.all(limit => limit.least <= lunch[1 + Int(limit.rival)] <= limit.most)
+    if has_the_leans and has_the_bowls { due.push(lunch) }
+  }
+
+  lines = think(everyone, seen, guess)
+  if not due.is_empty() {
+    expect lines.last_items(3) == [helpings(everyone, due)] + totals(due)
+  } else if others_may_lean or not guess.limits.is_empty() {
+    expect lines.last() == "Nothing fits all of that."
+  } else {
+    expect lines.any(line => line.starts_with("No lunch would"))
+  }
+}
