@@ -41,10 +41,16 @@ fn possible_bowls(seen: View, seat: Seat) -> [Bowls] {
 
 fn moves_the_seal_as_seen(seen: View, lunch: Lunch, leans: Leans) -> Bool {
   for turn, bid in seen.bids {
-    if floe.slide_after(turn, round.loads_at(turn, lunch, leans)) != bid.slide { return false }
+    if slide_with(turn, lunch, leans) != bid.slide { return false }
   }
 
   true
+}
+
+fn slide_with(turn: Size, lunch: Lunch, leans: Leans) -> Int {
+  claim result == round.true_slide(lunch, leans, turn)
+
+  floe.slide_after(turn, round.loads_at(turn, lunch, leans))
 }
 
 // One guess at who began to lean when, and its chance before the seal is consulted.
@@ -81,14 +87,78 @@ pub fn leans_that_fit(seen: View) -> List<Leans> {
     .filter(leans => not lunches_that_fit(seen, leans).is_empty())
 }
 
+// True if the viewer would have seen just this, had these been the lunch and the leans.
+pub spec fn explains(seen: View, lunch: Lunch, leans: Leans) -> Bool {
+  lunch[seen.seat] == seen.bowls
+    and leans[seen.seat] == seen.lean
+    and every seat in 0..5 {
+      if leans[seat] is some(since) { since < seen.bids.size and since % 5 == seat }
+    }
+    and every turn, bid in seen.bids { bid.slide == round.true_slide(lunch, leans, turn) }
+}
+
 // Returns each lunch that fits these leans, if the other rivals may have leaned too.
 pub fn lunches_that_may_fit(seen: View, supposed: Leans) -> List<Lunch> {
-  var fitting = Set<Lunch>()
-  for story in stories(seen, [0.5; ring_size]) {
-    if includes(story.leans, supposed) { fitting.extend(lunches_that_fit(seen, story.leans)) }
+  every_lunch()
+    .filter(lunch => leans_behind(seen, lunch) is some(leans) and includes(leans, supposed))
+}
+
+// Whatever was really eaten is among them, so long as each supposed lean is real.
+pub proof fn truth_may_fit(seen: View, lunch: Lunch, leans: Leans, supposed: Leans) {
+  require explains(seen, lunch, leans)
+  require every seat in 0..5 { supposed[seat] is none or supposed[seat] == leans[seat] }
+
+  claim lunches_that_may_fit(seen, supposed).has(lunch)
+
+  spec number = lunch[0]
+    - 1
+    + 5 * (lunch[1] - 1)
+    + 25 * (lunch[2] - 1)
+    + 125 * (lunch[3] - 1)
+    + 625 * (lunch[4] - 1)
+  prove every_lunch()[number] == lunch
+  prove leans_behind(seen, lunch) == leans
+}
+
+// Counts in base five, with a digit for each seat.
+fn every_lunch() -> List<Lunch> { List.filled_by(3125, number => numbered_lunch(number)) }
+
+fn numbered_lunch(number: Size) -> Lunch {
+  [
+    number % 5 + 1,
+    number / 5 % 5 + 1,
+    number / 25 % 5 + 1,
+    number / 125 % 5 + 1,
+    number / 625 % 5 + 1,
+  ]
+}
+
+// Returns the leans that would explain what was seen, had this been the lunch. A bidder is never on
+// the keel for his own tip, so that tip settles whether he began to lean.
+fn leans_behind(seen: View, lunch: Lunch) -> Leans? {
+  claim every real: Leans {
+    if explains(seen, lunch, real) { result == real }
   }
 
-  fitting.keys()
+  if lunch[seen.seat] != seen.bowls { return none }
+  var leans: Leans = [none; ring_size]
+  for turn, bid in seen.bids {
+    invariant every real: Leans {
+      if explains(seen, lunch, real) {
+        every seat in 0..5 {
+          leans[seat] == if real[seat] is some(since) and since < turn { real[seat] } else { none }
+        }
+      }
+    }
+
+    if slide_with(turn, lunch, leans) == bid.slide { continue }
+    bidder = floe.speaker(turn)
+    if leans[bidder] is not none { return none }
+    leans[bidder] = turn
+    if slide_with(turn, lunch, leans) != bid.slide { return none }
+  }
+
+  if leans[seen.seat] == seen.lean { leans } else { none }
 }
 
 fn includes(leans: Leans, supposed: Leans) -> Bool {

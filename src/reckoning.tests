@@ -31,6 +31,17 @@ test "the truth is never ruled out" (lunch: Lunch, first: Bool, rest: List<Bool>
   expect Odds(seen, even_rates).weights[lunch.sum()] > 0.0
 }
 
+test "the lunches that may fit are those of every story, once each" (
+  lunch: Lunch,
+  wants: List<Bool>,
+  seat: Seat,
+) {
+  seen = played(lunch, wants).view(seat)
+  due = Set.of(stories(seen, even_rates).flat_map(story => lunches_that_fit(seen, story.leans)))
+  found = lunches_that_may_fit(seen, [none; 5])
+  expect Set.of(found) == due and found.size == due.size
+}
+
 test "the stories' chances add up to one" (wants: List<Bool>, seat: Seat) {
   told = stories(played([3; 5], wants).view(seat), [0.1, 0.3, 0.5, 0.7, 0.9])
   expect (told.sum(story => story.chance) - 1.0).abs() < 1e-9

@@ -3,6 +3,7 @@ import ./floe { ring_size }
 import ./game { Order }
 import ./narration { Lines }
 import ./reckoning { Leans, Lunch }
+import ./round { Round }
 import ./stable { Rival }
 import ./view { Bowls, Total, View }
 
@@ -25,17 +26,7 @@ fn Guess.has_only_suspicions(self) -> Bool { not @others_may_lean and @limits.is
 
 pub fn think(order: Order, seen: View, guess: Guess) -> Lines {
   leans = supposed_leans(order, seen, guess.suspicions)
-  var lunches = if guess.others_may_lean {
-    reckoning.lunches_that_may_fit(seen, leans)
-  } else {
-    reckoning.lunches_that_fit(seen, leans)
-  }
-
-  for limit in guess.limits {
-    seat = seat_of(order, limit.rival)
-    lunches.retain(lunch => limit.least <= lunch[seat] <= limit.most)
-  }
-
+  lunches = lunches_for(order, seen, leans, guess)
   findings: Lines = if not lunches.is_empty() {
     [helpings(order, lunches)] + totals(lunches)
   } else if not guess.has_only_suspicions() {
@@ -46,6 +37,44 @@ pub fn think(order: Order, seen: View, guess: Guess) -> Lines {
   }
 
   [""] + narration.wrapped(supposition(order, seen, leans, guess)) + findings
+}
+
+fn lunches_for(order: Order, seen: View, leans: Leans, guess: Guess) -> List<Lunch> {
+  var lunches = if guess.others_may_lean {
+    reckoning.lunches_that_may_fit(seen, leans)
+  } else {
+    reckoning.lunches_that_fit(seen, leans)
+  }
+
+  lunches.retain(
+    lunch => guess.limits.all(
+      limit => limit.least <= lunch[seat_of(order, limit.rival)] <= limit.most
+    )
+  )
+  lunches
+}
+
+// In any round, plain `think any` counts the lunch that was really eaten.
+pub proof fn any_includes_the_truth(
+  order: Order,
+  play: Round,
+  seat: floe.Seat,
+  lunch: Lunch,
+  leans: Leans,
+) {
+  require every at in 0..5 {
+    lunch[at] == play.view(at).bowls and leans[at] == play.view(at).lean
+  }
+
+  spec seen = play.view(seat)
+  claim supposed_leans(order, seen, []) returns supposed
+    and if lunches_for(order, seen, supposed, Guess { others_may_lean: true }) returns lunches {
+      lunches.has(lunch)
+    }
+
+  if supposed_leans(order, seen, []) returns supposed {
+    reckoning.truth_may_fit(seen, lunch, leans, supposed)
+  }
 }
 
 fn seat_of(order: Order, rival: Rival) -> floe.Seat {

@@ -1,5 +1,4 @@
 import ./commands
-import ./round { Round }
 import ./stable { everyone }
 
 // The player opens, having eaten 1 of the 15 bowls.
