@@ -110,6 +110,7 @@ pub proof fn truth_may_fit(seen: View, lunch: Lunch, leans: Leans, supposed: Lea
 
   claim lunches_that_may_fit(seen, supposed).has(lunch)
 
+  // This is where the real lunch comes in the count.
   spec number = lunch[0]
     - 1
     + 5 * (lunch[1] - 1)
@@ -117,7 +118,6 @@ pub proof fn truth_may_fit(seen: View, lunch: Lunch, leans: Leans, supposed: Lea
     + 125 * (lunch[3] - 1)
     + 625 * (lunch[4] - 1)
   prove every_lunch()[number] == lunch
-  prove leans_behind(seen, lunch) == leans
 }
 
 // Counts in base five, with a digit for each seat.
