@@ -2,20 +2,37 @@ import ./reckoning { Odds }
 import ./stable { Rival }
 
 // Ways to play the player's part.
-type Style = always_challenge | always_raise | ignore_the_seal | read_the_seal | read_the_habits
+type Style =
+  | always_challenge
+  | always_raise
+  | ignore_the_seal
+  | read_the_seal
+  | read_the_habits
+  | read_and_call
 
 fn Game.play_you(edit self, style: Style) {
   seen = @your_view()
+  if style == :read_and_call and not seen.bids.is_empty() {
+    odds = Odds(seen, lean_rates(@order, @past))
+    for total in 5..=25 {
+      if odds.chance_of_exactly(total) < 0.75 { continue }
+      _ = @call(total)
+      return
+    }
+  }
+
   wants_to_raise = match style {
     :always_challenge => seen.bids.is_empty()
     :always_raise => true
     :ignore_the_seal => (seen.lowest_bid() else 26) <= seen.bowls + 13
-    :read_the_seal => is_raise_safer(seen, Odds(seen, lean_rates(@order, @past)))
+    :read_the_seal | :read_and_call => is_raise_safer(seen, Odds(seen, lean_rates(@order, @past)))
     :read_the_habits => @habits_favor_a_raise()
   }
 
   if wants_to_raise and seen.lowest_bid() is some(lowest) {
-    _ = @bid(max(lowest, seen.bowls + 6), style == :always_raise and seen.lean is none)
+    // A caller who never leaned would be easier to read than his rivals are.
+    wants_to_lean = style == :always_raise or (style == :read_and_call and @past.size % 2 == 0)
+    _ = @bid(max(lowest, seen.bowls + 6), wants_to_lean and seen.lean is none)
   } else {
     _ = @challenge(none)
   }
@@ -238,6 +255,13 @@ test "reading the seal draws level with the rivals, and learning their habits be
   by_seal = share_of_losses(:read_the_seal)
   expect 0.18 < by_seal < 0.23
   expect share_of_losses(:read_the_habits) < min(by_seal, 0.19)
+}
+
+test "good reading pays: with calls, it ends with about as many towels as a rival has" {
+  set_time_limit(120s)
+  scores = List.filled_by(100, seed => finished(seed, :read_and_call).towels)
+  share = F64(scores.sum(towels => towels[0])) / F64(scores.sum(towels => towels.sum()))
+  expect 0.18 < share < 0.23
 }
 
 // Returns a game in which these wrestlers have lost a round each, by bidding far too much.

@@ -47,7 +47,7 @@ fn moves_the_seal_as_seen(seen: View, lunch: Lunch, leans: Leans) -> Bool {
   true
 }
 
-fn slide_with(turn: Size, lunch: Lunch, leans: Leans) -> Int {
+inline fn slide_with(turn: Size, lunch: Lunch, leans: Leans) -> Int {
   claim result == round.true_slide(lunch, leans, turn)
 
   floe.slide_after(turn, round.loads_at(turn, lunch, leans))

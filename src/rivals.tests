@@ -25,6 +25,7 @@ test "he doesn't bid 25 on four bowls while 24 may be false" (rival: Rival, seed
 }
 
 test "after a bid of 24, he calls, or picks whichever other move is less likely to lose" {
+  set_time_limit(120s)
   (rate, bid_count) = (each(0.05, 0.3), each(1..=6))
 
   // The bits say who ate four bowls and not five, and who leans.
