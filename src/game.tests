@@ -264,9 +264,16 @@ test "good reading pays: with calls, it ends with about as many towels as a riva
   expect 0.18 < share < 0.23
 }
 
-// Returns a game in which these wrestlers have lost a round each, by bidding far too much.
-pub fn after_losses(losers: [Wrestler]) -> Game {
+// Returns a game in which these wrestlers have lost a round each, by bidding far too much. Before
+// that, each of the callers has won a towel in a round that dunked nobody.
+pub fn after_losses(losers: [Wrestler], callers: [Wrestler] = []) -> Game {
   var game = Game(0)
+  for caller in callers {
+    game = opened_by_genzo(game, 10)
+    game.order.swap(1, game.order.find(caller) else panic("everyone has a seat"))
+    _ = game.settle(:call(15))
+  }
+
   for loser in losers {
     game.round = Round([3; 5])
     seat = game.order.find(loser) else panic("everyone has a seat")

@@ -84,10 +84,15 @@ const positions = [0, 1, 2, 3, 4]
 
 // Returns the ending, as one line, of a game that left everyone with these dry towels.
 fn ending_with(towels: [Int; 5]) -> Text {
+  var losers = List<Wrestler>(), callers = List<Wrestler>()
+
   // Whoever ran out has to lose last.
-  losers =
-    positions.sorted_by(at => -towels[at]).flat_map(at => List.filled(4 - towels[at], everyone[at]))
-  ending(game.after_losses(losers)).join(" ")
+  for at in positions.sorted_by(at => -towels[at]) {
+    for _ in towels[at]..4 { losers.push(everyone[at]) }
+    for _ in 4..towels[at] { callers.push(everyone[at]) }
+  }
+
+  ending(game.after_losses(losers, callers)).join(" ")
 }
 
 fn check_ending(towels: [Int; 5], reason: Str) {
@@ -121,5 +126,6 @@ test "when someone runs out, the win goes to the driest, and the pot to him" {
 }
 
 test "when nobody runs out, the win goes to the driest after round 15" {
-  check_ending([1; 5], "After 15 rounds, everyone still has a dry towel")
+  towels = each([1; 5], [7; 5], [19, 4, 4, 4, 4], [1, 10, 10, 4, 4], [9, 9, 4, 1, 2])
+  check_ending(towels, "After 15 rounds, everyone still has a dry towel")
 }
