@@ -50,25 +50,30 @@ Each rival has a habit that's the same in every game. NOTES.md gives them away.
 ## What's proved
 - **The seal.** Each slide that's recorded follows from the real bowls, places and leans. The ring
   moves one place with each bid.
-- **The reveal.** A challenge, yours or a rival's, files the round with its real bowls, seats,
-  leans, slides and gestures, and leaves earlier rounds as they were.
+- **The reveal.** A challenge or a call, yours or a rival's, files the round with its real bowls,
+  seats, leans, slides and gestures, and leaves earlier rounds as they were.
 - **Moves.** Bids only go up, and a lean starts with the leaner's own bid and at most once a round.
   On your turn, a bid that keeps those rules is accepted and recorded as you made it, and so is a
-  challenge once someone has bid, if it names the last bid or none. You never challenge a bid other
-  than the one you named, and no move is made for you that you didn't type. A line that's refused,
-  or a command that isn't a move, such as `think`, leaves the game as it was. Reading your line as a
-  command is only tested.
-- **Towels.** Each wrestler has four, less one for each round in which he was wrong. An exact bid
-  stands, and the loser opens the next round. The game counts as over just when someone has none,
-  and its winners are just those with the most. Announcing that is only tested.
+  challenge once someone has bid, if it names the last bid or none, or a call of any total. You
+  never challenge a bid other than the one you named, and no move is made for you that you didn't
+  type. A line that's refused, or a command that isn't a move, such as `think`, leaves the game as
+  it was. Reading your line as a command is only tested.
+- **Towels.** Each wrestler has four, plus his right calls, less his dunkings. He's dunked only for
+  his own false bid, wrong challenge or wrong call, and a wrong call dunks nobody else. An exact bid
+  stands. Whoever got wet opens the next round, or the caller if nobody did.
+- **The end.** No game goes past round 15. It counts as over just when that round is done or someone
+  has no towel, and its winners are just those with the most. Announcing that is only tested.
 - **No peeking.** To choose a move, a rival is handed only his own lunch and lean, the bids and
   slides, lean rates worked out from finished rounds, and a source of random numbers. So he doesn't
   know the score either. That no secret gets into those random numbers is only tested.
 - **Habits.** A rival chooses once a turn, and the bid, lean, gesture and belief that are recorded
-  are the ones that he chose. The move is legal, and follows his habit. He believes a bid just when
-  his odds give it a half or better, and Kumo and Botan start to lean only on bids that they don't
-  believe. He never raises to 25 if his odds make that likelier to lose than a challenge. That the
-  odds are right is only tested.
+  are the ones that he chose. The move is legal, and follows his habit. After a bid, he calls just
+  when his odds give a total three chances in four or better, and he names that total. He believes a
+  bid just when his odds give it a half or better, and Kumo and Botan start to lean only on bids
+  that they don't believe. He never raises to 25 if his odds make that likelier to lose than a
+  challenge. That the odds are right is only tested.
+- **`think any`.** With no other word, the lunches that it counts include the real one. Printing
+  their bowls and totals, and that it counts no lunch that doesn't fit, are only tested.
 - **Your rivals' secrets.** The words for a round's opening, a bid, a tip and the prompt, and what
   `think` and `recall` work out, depend only on what you've seen and your own lunch and lean. That
   nothing is added to them, and that a refusal gives nothing away, is only tested.
@@ -76,11 +81,12 @@ Each rival has a habit that's the same in every game. NOTES.md gives them away.
 The proofs are about calls that return, so they don't rule out a crash.
 
 ## What's only tested
-- **The printed text is true.** Whole games are read back, and each place, slide, habit, reveal and
-  towel count is checked against the real round. Each possible final score is checked for who's
-  named the winner.
-- **The prompt's moves work.** The lowest bid and the challenge that a prompt offers are read from
-  it and typed back, after each possible last bid and all through generated games.
+- **The printed text is true.** Whole games are read back, and each place, slide, habit, reveal,
+  call and towel count is checked against the real round. Each final score that's possible without
+  calls, and a few with them, is checked for who's named the winner.
+- **The prompt's moves work.** The lowest bid, the challenge, and the lowest and highest calls that
+  a prompt offers are read from it and typed back, after each possible last bid and all through
+  generated games.
 - **Nothing else leaks.** Through generated games, the hidden bowls and leans are swapped for others
   that fit, and neither a rival's move nor the answer to a line that makes no move may change. A
   move is answered with just its narration and the prompt.
@@ -89,9 +95,10 @@ The proofs are about calls that return, so they don't rule out a crash.
   was only proofread, as were the help and most advice. A rude sentence made of listed words could
   pass.
 - **The odds,** against a slow model in exact fractions, and the lean rates, the fairness of the
-  deal, how often a rival leans on a whim, `think`, `recall` and reading commands.
+  deal, how often a rival leans on a whim, `think` with any mix of words, `recall` and reading
+  commands.
 - **The rivals' skill.** Over a hundred simulated games each, three ways of playing that ignore the
-  seal lose more than their share of rounds, reading it draws level, and using the habits too gets
-  ahead.
+  seal get more than their share of the dunkings, reading it draws level, and using the habits too
+  gets fewer. A reader who also calls and leans ends with about as many towels as a rival.
 
 That nobody moves out of turn or after the game's end is checked at run time.
