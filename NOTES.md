@@ -1,7 +1,10 @@
 # Notes
 
 ## Open questions about the spec
-None.
+- Should `recall 2` show everything while round 2 is still being played? The ticket asks for
+  everyone's bowls, True and Leaning "for any round that has begun", but that would give away the
+  rivals' secrets, against rule 8. The rule is kept: until the round ends, `recall` shows just what
+  I've seen and my own lunch and lean, with `?` for True and for a rival's Leaning.
 
 ## Rules that must always hold
 1. The seal never lies: each slide follows from the real bowls, places and leans.
@@ -20,6 +23,9 @@ None.
 12. Plain `think any` always includes the real total and everyone's real bowls. Neither `think` nor
     a rival's call draws on anyone else's secrets.
 13. No game goes past round 15.
+14. Everything that `recall` tells me of a round is true of that round.
+15. Looking up a round costs me nothing. The same prompt follows, and the game goes on just as if I
+    hadn't asked.
 
 ## Other rules that a player would notice
 - The habits: Genzo leans after a modest bid, and starts after no other. Kumo hiccups when he
@@ -56,4 +62,7 @@ None.
   counts once.
 - In `think`, a limit's name is checked before its bowls, and its rival needn't have bid. With `any`
   or a limit, if no lunch fits, it says "Nothing fits all of that." and suggests no suspicions.
+- A round begins when I press Enter for it. Until then, `recall` says there's been no such round.
+- In the round that's being played, True is `?` even for a bid that I could work out. Before its
+  first bid, `recall` shows the heading and no rows.
 - The game waits for Enter before each round. The end of the input is the same as `quit`.
