@@ -40,6 +40,7 @@ bowl for the rest of the round. When the round ends, every tip is shown again wi
 | `think any` | the same, if each rival you haven't suspected may have leaned from any one bid, or not at all |
 | `think botan=4` | the same, if Botan ate 4 bowls, or with `botan=1-3`, from 1 to 3 |
 | `recall kumo` | list a rival's past bids, to spot his habit |
+| `recall 2` or `r 2` | look up round 2: everyone's bowls, and each bid with its truth, lean, slide and manner |
 | `help`, `quit` | see the rules, or leave |
 
 The words after `think` mix in any order, as in `think any kumo botan=1-3`, and all apply together.

@@ -9,6 +9,7 @@ pub type Command =
   | call(Total)
   | think(Guess)
   | recall(Rival)
+  | recall_round(Int)
   | help
   | quit
 
@@ -18,7 +19,8 @@ pub table Mistake      | advice: Str {
   lean_without_bid     | "A lean goes with a bid: type the number and then \"lean\"."
   call_without_total   | "Name the total, as in \"exactly 16\"."
   impossible_bowls     | "Give his bowls from 1 to 5, as in \"botan=4\" or \"botan=1-3\"."
-  recall_without_rival | "Name a rival, as in \"recall kumo\"."
+  recall_without_topic | "Name a rival or a round, as in \"recall kumo\" or \"recall 2\"."
+  no_such_round        | "There's been no such round."
   unknown_rival        | "Your rivals are Genzo, Kumo, Botan and Tetsu."
 }
 
@@ -31,8 +33,9 @@ pub fn parse(line: Str) -> Command {
     ["exactly" | "x", number] if is_number(number) => :call(parse_total(number))
     ["exactly" | "x", ..] => fail Mistake.call_without_total
     ["think" | "t", ..] => :think(parse_guess(words[1..]))
+    ["recall" | "r", number] if is_number(number) => :recall_round(parse_round(number))
     ["recall" | "r", name] => :recall(parse_rival(name))
-    ["recall" | "r", ..] => fail Mistake.recall_without_rival
+    ["recall" | "r", ..] => fail Mistake.recall_without_topic
     ["help" | "h" | "?"] => :help
     ["quit" | "q" | "exit"] => :quit
     ["lean" | "l"] => fail Mistake.lean_without_bid
@@ -83,6 +86,8 @@ fn parse_suspicion(word: Str) -> Suspicion {
 
 fn parse_rival(word: Str) -> Rival { Rival.from_name(word) else fail Mistake.unknown_rival }
 
+fn parse_round(digits: Str) -> Int { digits.to_int() else fail Mistake.no_such_round }
+
 fn is_number(word: Str) -> Bool { word.bytes.all(byte => byte.is_digit()) }
 
 fn parse_total(word: Str) -> Total {
@@ -126,7 +131,8 @@ test "a call names one total" {
 expect parse("think Genzo 12") == :think(Guess { suspicions: [:rival(:genzo), :bid(12)] })
 expect parse("t ANY 12 any") == :think(Guess { suspicions: [:bid(12)], others_may_lean: true })
 expect parse("recall KUMO") == :recall(:kumo)
-expect parse("recall") fails :recall_without_rival
+expect parse(each("recall 2", " R  2 ", "r 0000000000000000000000002")) == :recall_round(2)
+expect parse("recall") fails :recall_without_topic
 expect parse("think seal") fails :unknown_rival
 
 test "a limit names a rival and his bowls" {

@@ -276,3 +276,95 @@ test "a limit that can't be read gets advice" with scenarios {
     )
   })
 }
+
+const second_pause: Str = "> Press Enter for round 2.\n"
+
+test "a finished round is recalled by its number, at any prompt" with scenarios {
+  with_game(() => {
+    line = each("recall 1", "r 1", "  RECALL  1 ")
+    due = """
+
+      Round 1, hungriest first: you 5, Genzo 4, Botan 3, Tetsu 2, Kumo 2.
+        Who    Bid          True  Leaning  Seal    Manner
+        Botan  10, opening  yes   no       4 west  -
+        Tetsu  13, up 3     yes   began    level   He hums softly.
+        Kumo   14, up 1     yes   no       4 east  He hiccups.
+        Genzo  15, up 1     yes   began    1 east  -
+      """
+    check_refused(["", "x 16"], second_pause, line, due, ["", "25"])
+    check_refused(["", "x 16", ""], your_opening, line, due, ["25"])
+  })
+}
+
+// Returns the answer to the last of these lines, without the prompts around it.
+fn last_answer(seed: Int, typed: [Str]) -> Text {
+  output = output_of(seed, typed)
+  pieces = output.split_text("\n> ").list()
+  (_, some(answer)) = pieces[pieces.size - 2].cut('\n') else panic("a prompt is a whole line")
+  answer.trim()
+}
+
+test "equal eaters are recalled in that round's speaking order" with scenarios {
+  with_game(() => {
+    expect last_answer(3, ["", "x 16", "recall 1", "", "recall 1", "25", "recall 2"]) == """
+      Round 2, hungriest first: you 4, Tetsu 4, Kumo 4, Botan 1, Genzo 1.
+        Who    Bid          True  Leaning  Seal    Manner
+        you    25, opening  no    no       3 east  -
+      """
+  })
+}
+
+test "a recalled bid is true by the bowls, not by belief, and a call has no row" with scenarios {
+  with_game(() => {
+    expect last_answer(38, ["", "13 lean", "recall 1"]) == """
+      Round 1, hungriest first: Tetsu 4, Genzo 2, Kumo 2, Botan 1, you 1.
+        Who    Bid          True  Leaning  Seal    Manner
+        Genzo  9, opening   yes   began    1 west  -
+        Botan  10, up 1     yes   no       2 east  -
+        Kumo   11, up 1     no    no       2 east  He hiccups.
+        Tetsu  12, up 1     no    no       2 west  -
+        you    13, up 1     no    began    2 west  -
+      """
+  })
+}
+
+test "a lean is recalled as still held on the leaner's next bid" with scenarios {
+  with_game(() => {
+    expect last_answer(10, ["", "12 lean", "19", "recall 1"]) == """
+      Round 1, hungriest first: Botan 5, Kumo 4, Tetsu 3, you 2, Genzo 1.
+        Who    Bid          True  Leaning  Seal    Manner
+        Tetsu  11, opening  yes   began    1 west  He hums softly.
+        you    12, up 1     yes   began    1 west  -
+        Botan  15, up 3     yes   no       3 west  He pats his belly.
+        Genzo  16, up 1     no    began    1 east  -
+        Kumo   17, up 1     no    no       1 east  He hiccups.
+        Tetsu  18, up 1     no    still    level   He hums softly.
+        you    19, up 1     no    still    level   -
+      """
+  })
+}
+
+test "a round that hasn't begun can't be recalled, even if it has been dealt" with scenarios {
+  with_game(() => {
+    advice = "There's been no such round."
+    check_refused([], first_pause, "recall 1", advice, [""])
+    check_refused([""], first_turn, "recall 2", advice, ["c"])
+    for number in ["0", "2", "3", "16", "9223372036854775807", "99999999999999999999"] {
+      check_refused(["", "x 16"], second_pause, "recall {number}", advice, [""])
+    }
+  })
+}
+
+test "recall needs one rival or one round" with scenarios {
+  with_game(() => {
+    advice = `Name a rival or a round, as in "recall kumo" or "recall 2".`
+    for line in ["recall", "recall 1 2", "recall kumo 1"] {
+      check_refused(["", "x 16"], second_pause, line, advice, [""])
+    }
+
+    rivals = "Your rivals are Genzo, Kumo, Botan and Tetsu."
+    for line in ["recall -1", "recall +1", "recall stew"] {
+      check_refused(["", "x 16"], second_pause, line, rivals, [""])
+    }
+  })
+}

@@ -1,9 +1,9 @@
-// Lists a rival's bids from finished rounds, so that his habit can be spotted.
-import ./floe
+// Looks back at the bidding: one rival's, so that his habit can be spotted, or one round's.
+import ./floe { Seat, ring_size }
 import ./game { Record }
 import ./narration { Lines }
-import ./stable { Rival }
-import ./view
+import ./stable { Gesture, Rival }
+import ./view { Bid, Bowls, Lean }
 import ./voices
 
 pub fn recall(past: [Record], rival: Rival) -> Lines {
@@ -24,21 +24,66 @@ pub fn recall(past: [Record], rival: Rival) -> Lines {
 fn row(round_number: Int, record: Record, turn: Size) -> Text {
   secrets = record.secrets
   seat = floe.speaker(turn)
-  amount = secrets.bids[turn].amount
-  step = if turn == 0 { "opening" } else { "up {amount - secrets.bids[turn - 1].amount}" }
   manner = record.manners[turn]
-  lean = secrets.leans[seat]
   columns([
     "{round_number}",
     "{secrets.bowls[seat]}",
-    "{amount}, {step}",
+    bid_cell(secrets.bids, turn),
     if manner.believed == true { "yes" } else { "no" },
-    if lean == turn { "began" } else if view.is_leaning(lean, turn) { "still" } else { "no" },
-    if manner.gesture is some(gesture) { "{voices.gesture(gesture)}" } else { "-" },
+    leaning_cell(secrets.leans[seat], turn),
+    manner_cell(manner.gesture),
   ])
 }
 
 fn columns(cells: [Text; 6]) -> Text {
   [round, ate, bid, believed, leaning, manner] = cells
   "  {round.pad_end(7)}{ate.pad_end(5)}{bid.pad_end(13)}{believed.pad_end(10)}{leaning.pad_end(9)}{manner}"
+}
+
+pub fn finished_round(number: Int, record: Record) -> Lines {
+  secrets = record.secrets
+  helpings = hungriest_first(secrets.bowls)
+    .map(seat => "{narration.name(record.order[seat])} {secrets.bowls[seat]}")
+  rows = List.filled_by(secrets.bids.size, turn => {
+    seat = floe.speaker(turn)
+    round_columns([
+      narration.name(record.order[seat]),
+      bid_cell(secrets.bids, turn),
+      if secrets.total() >= secrets.bids[turn].amount { "yes" } else { "no" },
+      leaning_cell(secrets.leans[seat], turn),
+      narration.short_slide(secrets.bids[turn].slide),
+      manner_cell(record.manners[turn].gesture),
+    ])
+  })
+
+  round_table("Round {number}, hungriest first: {helpings.join(", ")}.", rows)
+}
+
+// Equal eaters stay in speaking order.
+fn hungriest_first(bowls: [Bowls; ring_size]) -> List<Seat> {
+  seats: [Seat; ring_size] = [0, 1, 2, 3, 4]
+  seats.sorted_by(seat => (-bowls[seat], seat))
+}
+
+fn round_table(title: Text, rows: Lines) -> Lines {
+  ["", title, round_columns(["Who", "Bid", "True", "Leaning", "Seal", "Manner"])] + rows
+}
+
+fn round_columns(cells: [Text; 6]) -> Text {
+  [who, bid, truth, leaning, seal, manner] = cells
+  "  {who.pad_end(7)}{bid.pad_end(13)}{truth.pad_end(6)}{leaning.pad_end(9)}{seal.pad_end(8)}{manner}"
+}
+
+fn bid_cell(bids: [Bid], turn: Size) -> Text {
+  amount = bids[turn].amount
+  step = if turn == 0 { "opening" } else { "up {amount - bids[turn - 1].amount}" }
+  "{amount}, {step}"
+}
+
+fn leaning_cell(lean: Lean, turn: Size) -> Text {
+  if lean == turn { "began" } else if view.is_leaning(lean, turn) { "still" } else { "no" }
+}
+
+fn manner_cell(gesture: Gesture?) -> Text {
+  if gesture is some(shown) { "{voices.gesture(shown)}" } else { "-" }
 }

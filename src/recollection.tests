@@ -46,3 +46,22 @@ test "a row is read from the rival's own seat, in each round" (
 
   expect recall(past, rival)[3..].map(row => row.words().list().join(" ")) == due
 }
+
+test "a bid that's met exactly is true, a lean isn't a bowl, and the longest slide fits" {
+  var play = Round([1, 5, 5, 3, 1])
+  for amount in [5, 6, 7, 14, 15, 16] { play.bid(amount, amount is 6 | 7) }
+  manners = List.filled(6, Manner { gesture: none, believed: false })
+  record = Record { order: everyone, secrets: play.close(each(:challenge, :call(16))), manners }
+
+  expect finished_round(15, record) == [
+    "",
+    "Round 15, hungriest first: Genzo 5, Kumo 5, Botan 3, you 1, Tetsu 1.",
+    "  Who    Bid          True  Leaning  Seal    Manner",
+    "  you    5, opening   yes   no       8 east  -",
+    "  Genzo  6, up 1      yes   began    1 east  -",
+    "  Kumo   7, up 1      yes   began    8 west  -",
+    "  Botan  14, up 7     yes   no       7 west  -",
+    "  Tetsu  15, up 1     yes   no       3 east  -",
+    "  you    16, up 1     no    no       10 east -",
+  ]
+}

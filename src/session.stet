@@ -38,6 +38,7 @@ const rules = """
     think botan=4  the same, if Botan ate 4 bowls. A range works too, and all
                    these words mix in any order: "think any kumo botan=1-3"
     recall kumo    list how a rival bid in earlier rounds, to spot his habit
+    recall 2       look up round 2: the bowls, the bids and the seal
     help, quit
   """
 
@@ -161,6 +162,7 @@ fn Session.obey(edit self, command: Command) -> Lines {
   match command {
     :help => ["", "{rules}"]
     :recall(rival) => recollection.recall(@play.past, rival)
+    :recall_round(number) => @recall_round(number)
     :quit => @leave()
     :bid(_, _) | :challenge(_) | :call(_) | :think(_) if @stage == :before_round => [
       "The round hasn't begun yet.",
@@ -177,6 +179,14 @@ fn Session.obey(edit self, command: Command) -> Lines {
     // allow(slow-guard): it looks at five towel counts.
     :call(total) => @finish_round(@play.call(total))
   }
+}
+
+fn Session.recall_round(self, number: Int) -> Lines {
+  if 1 <= number <= @play.past.size {
+    return recollection.finished_round(number, @play.past[number - 1])
+  }
+
+  fail commands.Mistake.no_such_round
 }
 
 pub fn Session.leave(edit self) -> Lines {

@@ -120,6 +120,7 @@ table Typed | line: Str {
   think_any | "think any"
   limits    | "think any genzo=1-4 kumo=2-5 botan=1-5 tetsu=1-4 tetsu=2-5"
   recall    | "recall botan"
+  look_up   | "recall 1"
   help      | "help"
 }
 

@@ -21,3 +21,7 @@ test "$(grep -c '^Type a number' out)" = 2
 "$PROGRAM" --seed 3 < guess > long
 printf '\nthink any botan=1-3 tetsu\n' | "$PROGRAM" --seed 3 > short
 cmp long short
+
+# A round number of ten million digits is just one that there hasn't been.
+{ printf 'recall '; head -c 10000000 /dev/zero | tr '\0' 9; echo; } | "$PROGRAM" > out
+grep -q "^There's been no such round" out
