@@ -46,6 +46,9 @@ bowl for the rest of the round. When the round ends, every tip is shown again wi
 The words after `think` mix in any order, as in `think any kumo botan=1-3`, and all apply together.
 It counts each lunch that fits once.
 
+`recall 2` works at any prompt once round 2 has begun, and costs you nothing. While that round is
+still being played, it shows only your own bowls, with `?` for each bid's truth and a rival's lean.
+
 Each rival has a habit that's the same in every game. NOTES.md gives them away.
 
 ## What's proved

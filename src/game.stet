@@ -173,6 +173,9 @@ pub fn Game.your_view(self) -> View {
   @round.view(@order.find(:you) else panic("everyone has a seat"))
 }
 
+// Returns what everyone saw each of this round's bidders do, without what he believed.
+pub fn Game.gestures(self) -> List<Gesture?> { @manners.map(manner => manner.gesture) }
+
 // True if the speaker made this bid, nothing else happened, and `spoken` is what everyone saw.
 spec fn Game.is_after_bid(
   self,

@@ -344,6 +344,25 @@ test "a lean is recalled as still held on the leaner's next bid" with scenarios 
   })
 }
 
+test "the round that's being played is recalled without its secrets" with scenarios {
+  with_game(() => {
+    expect last_answer(10, ["", "12 lean", "recall 1"]) == """
+      Round 1 so far: you ate 2. The other bowls and leans are still secret.
+        Who    Bid          True  Leaning  Seal    Manner
+        Tetsu  11, opening  ?     ?        1 west  He hums softly.
+        you    12, up 1     ?     began    1 west  -
+        Botan  15, up 3     ?     ?        3 west  He pats his belly.
+        Genzo  16, up 1     ?     ?        1 east  -
+        Kumo   17, up 1     ?     ?        1 east  He hiccups.
+        Tetsu  18, up 1     ?     ?        level   He hums softly.
+      """
+    expect last_answer(3, ["", "x 16", "", "recall 2"]) == """
+      Round 2 so far: you ate 4. The other bowls and leans are still secret.
+        Who    Bid          True  Leaning  Seal    Manner
+      """
+  })
+}
+
 test "a round that hasn't begun can't be recalled, even if it has been dealt" with scenarios {
   with_game(() => {
     advice = "There's been no such round."

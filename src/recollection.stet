@@ -1,9 +1,9 @@
 // Looks back at the bidding: one rival's, so that his habit can be spotted, or one round's.
 import ./floe { Seat, ring_size }
-import ./game { Record }
+import ./game { Order, Record }
 import ./narration { Lines }
 import ./stable { Gesture, Rival }
-import ./view { Bid, Bowls, Lean }
+import ./view { Bid, Bowls, Lean, View }
 import ./voices
 
 pub fn recall(past: [Record], rival: Rival) -> Lines {
@@ -57,6 +57,26 @@ pub fn finished_round(number: Int, record: Record) -> Lines {
   })
 
   round_table("Round {number}, hungriest first: {helpings.join(", ")}.", rows)
+}
+
+// Shows the round that's being played, from the player's view. What's still secret is a "?".
+pub fn round_so_far(number: Int, order: Order, seen: View, gestures: [Gesture?]) -> Lines {
+  rows = List.filled_by(seen.bids.size, turn => {
+    seat = floe.speaker(turn)
+    round_columns([
+      narration.name(order[seat]),
+      bid_cell(seen.bids, turn),
+      "?",
+      if seat == seen.seat { leaning_cell(seen.lean, turn) } else { "?" },
+      narration.short_slide(seen.bids[turn].slide),
+      manner_cell(gestures[turn]),
+    ])
+  })
+
+  round_table(
+    "Round {number} so far: you ate {seen.bowls}. The other bowls and leans are still secret.",
+    rows,
+  )
 }
 
 // Equal eaters stay in speaking order.

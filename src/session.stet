@@ -38,7 +38,8 @@ const rules = """
     think botan=4  the same, if Botan ate 4 bowls. A range works too, and all
                    these words mix in any order: "think any kumo botan=1-3"
     recall kumo    list how a rival bid in earlier rounds, to spot his habit
-    recall 2       look up round 2: the bowls, the bids and the seal
+    recall 2       look up round 2: the bowls, the bids and the seal. Your
+                   rivals' bowls and leans stay secret until it ends
     help, quit
   """
 
@@ -184,6 +185,11 @@ fn Session.obey(edit self, command: Command) -> Lines {
 fn Session.recall_round(self, number: Int) -> Lines {
   if 1 <= number <= @play.past.size {
     return recollection.finished_round(number, @play.past[number - 1])
+  }
+
+  // Between rounds the next one has been dealt, but hasn't begun.
+  if number == @play.past.size + 1 and @stage == :your_turn {
+    return recollection.round_so_far(number, @play.order, @play.your_view(), @play.gestures())
   }
 
   fail commands.Mistake.no_such_round

@@ -259,6 +259,8 @@ test "a line that makes no move gets the same answer whatever is hidden" (seed: 
       "think any tetsu=2-3",
       "think kumo=1",
       "recall kumo",
+      "recall {sitting.play.past.size}",
+      "recall {sitting.play.past.size + 1}",
       "help",
       "stew",
       "26",
@@ -524,4 +526,89 @@ test "the seal, the habits and the towels agree with what's revealed" (seed: Int
   })
 
   expect lines.has("Dry towels: {counts.join(", ")}.")
+}
+
+// Returns the rows that `recall` owes for a round, from its bidding and any reveal, as they were
+// printed. `your_lean` is the bid with which the player began to lean.
+fn rows_due(text: Str, your_lean: Int?) -> List<Text> {
+  prose = text.replace("\n", " ")
+  total = number_after(" = ", prose)
+  heard = heard_bids(text.lines().map(line => "{line}"))
+  var rows = List<Text>(), leaners = Set<Text>()
+  for turn, bid in heard {
+    step = if turn == 0 { "opening" } else { "up {bid.amount - heard[turn - 1].amount}" }
+    truth = match total {
+      none => "?"
+      some(eaten) => if eaten < bid.amount { "no" } else { "yes" }
+    }
+
+    began = your_lean == bid.amount or prose.contains("{bid.who} from the bid of {bid.amount}")
+    leaning = if total is none and bid.who != "you" {
+      "?"
+    } else if began {
+      "began"
+    } else if leaners.has(bid.who) {
+      "still"
+    } else {
+      "no"
+    }
+
+    if began { leaners.add(bid.who) }
+    side = if bid.report.contains(" east,") { "east" } else { "west" }
+    seal = if bid.report.contains("level") { "level" } else { "{first_number(bid.report)} {side}" }
+    manner = if bid.line.ends_with("\"") { "-" } else { between(bid.line, "\" ", "\n") }
+    rows.push("{bid.who} {bid.amount}, {step} {truth} {leaning} {seal} {manner}")
+  }
+
+  rows
+}
+
+fn title_due(number: Int, text: Str) -> Text {
+  if not text.contains("Out come the bowls: ") {
+    bowls = first_number(between(text, "You secretly ate", "bowl"))
+    return "Round {number} so far: you ate {bowls}. The other bowls and leans are still secret."
+  }
+
+  helpings = between(text, "Out come the bowls: ", " = ").split_text(" + ").list()
+  ranked = [5, 4, 3, 2, 1].flat_map(bowls => helpings.filter(one => first_number(one) == bowls))
+  "Round {number}, hungriest first: {ranked.join(", ")}."
+}
+
+// A round as it has been printed so far, and the bid with which the player began to lean.
+data Told { text: Text = "", your_lean: Int? = none }
+
+test "at every prompt, each round is recalled as it was told, and asking costs nothing" (
+  seed: Int,
+  leans: Bool,
+) {
+  set_time_limit(120s)
+  var sitting = Session(seed), incurious = Session(seed), rounds = List<Told>()
+  while not sitting.has_ended() {
+    prompt = sitting.prompt()
+    for index, told in rounds {
+      answer = sitting.answer("recall {index + 1}")
+      expect answer[..2] == ["", title_due(index + 1, told.text)] and answer.last_items(2) == prompt
+      expect answer[3..answer.size - 2].map(row => row.words().list().join(" "))
+        == rows_due(told.text, told.your_lean)
+      expect answer.all(line => line.size <= 80)
+    }
+
+    expect sitting.answer("recall {rounds.size + 1}") == ["There's been no such round."] + prompt
+
+    if sitting.stage == :before_round { rounds.push(Told {}) }
+    edit current = rounds[rounds.size - 1]
+    typed = match (sitting.stage, sitting.play.your_view().lowest_bid()) {
+      (:your_turn, some(lowest)) if lowest < 17 and leans and current.your_lean is none => {
+        current.your_lean = lowest
+        "{lowest} lean"
+      }
+      (:your_turn, some(lowest)) if lowest < 17 => "{lowest}"
+      (:your_turn, _) => closing_line(sitting.play)
+      else => ""
+    }
+
+    lines = sitting.answer(typed)
+    expect lines == incurious.answer(typed)
+    current.text.add("{lines.join("\n")}\n")
+  }
 }
