@@ -1,6 +1,6 @@
 // Looks back at the bidding: one rival's, so that his habit can be spotted, or one round's.
 import ./floe { Seat, ring_size }
-import ./game { Order, Record }
+import ./game { Game, Order, Record }
 import ./narration { Lines }
 import ./stable { Gesture, Rival }
 import ./view { Bid, Bowls, Lean, View }
@@ -41,6 +41,20 @@ fn columns(cells: [Text; 6]) -> Text {
 }
 
 pub fn finished_round(number: Int, record: Record) -> Lines {
+  // Each bid has its row, in the order made. It's true if the bowls reach it, without the leans.
+  spec bids = record.secrets.bids
+  claim result.size == 3 + bids.size
+  claim every turn, bid in bids {
+    result[3 + turn] == round_columns([
+      narration.name(record.order[turn % 5]),
+      bid_cell(bids, turn),
+      if record.secrets.bowls.sum() < bid.amount { "no" } else { "yes" },
+      leaning_cell(record.secrets.leans[turn % 5], turn),
+      narration.short_slide(bid.slide),
+      manner_cell(record.manners[turn].gesture),
+    ])
+  }
+
   secrets = record.secrets
   helpings = hungriest_first(secrets.bowls)
     .map(seat => "{narration.name(record.order[seat])} {secrets.bowls[seat]}")
@@ -79,8 +93,22 @@ pub fn round_so_far(number: Int, order: Order, seen: View, gestures: [Gesture?])
   )
 }
 
-// Equal eaters stay in speaking order.
+// Looking up the round that's being played gives away nothing that's hidden from the player.
+pub proof fn keeps_secrets(one: Game, other: Game, number: Int) {
+  require one.looks_like(other)
+
+  claim round_so_far(number, one.order, one.your_view(), one.gestures())
+    == round_so_far(number, other.order, other.your_view(), other.gestures())
+}
+
 fn hungriest_first(bowls: [Bowls; ring_size]) -> List<Seat> {
+  // Everyone is listed once, and equal eaters stay in speaking order.
+  claim result.size == 5 and every seat in 0..5 { result.has(seat) }
+  claim every at in 1..5 {
+    bowls[result[at - 1]] > bowls[result[at]]
+      or (bowls[result[at - 1]] == bowls[result[at]] and result[at - 1] < result[at])
+  }
+
   seats: [Seat; ring_size] = [0, 1, 2, 3, 4]
   seats.sorted_by(seat => (-bowls[seat], seat))
 }
@@ -101,6 +129,12 @@ fn bid_cell(bids: [Bid], turn: Size) -> Text {
 }
 
 fn leaning_cell(lean: Lean, turn: Size) -> Text {
+  claim match lean {
+    some(since) if since == turn => result == "began"
+    some(since) if since < turn => result == "still"
+    _ => result == "no"
+  }
+
   if lean == turn { "began" } else if view.is_leaning(lean, turn) { "still" } else { "no" }
 }
 

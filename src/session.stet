@@ -77,6 +77,11 @@ pub fn Session.answer(edit self, line: Str) -> Lines {
     identical(@play, old @play)
   }
 
+  // Looking up a round leaves everything as it was, so the same prompt follows.
+  claim if commands.parse(line) returns command and command is :recall_round(_) {
+    identical(self, old self)
+  }
+
   // A command is obeyed once, and nothing else moves for the player.
   claim before Session.obey(_, command) {
     commands.parse(line) returns parsed and command == parsed
@@ -160,6 +165,8 @@ fn Session.obey(edit self, command: Command) -> Lines {
     succeeds and result == recollection.recall((old @play).past, rival)
   }
 
+  claim if command is :recall_round(number) { succeeds and result == @recall_round(number) }
+
   match command {
     :help => ["", "{rules}"]
     :recall(rival) => recollection.recall(@play.past, rival)
@@ -183,6 +190,15 @@ fn Session.obey(edit self, command: Command) -> Lines {
 }
 
 fn Session.recall_round(self, number: Int) -> Lines {
+  // Only a finished round is shown in full, and only one that has begun is shown at all.
+  claim if 1 <= number <= @play.past.size {
+    result == recollection.finished_round(number, @play.past[number - 1])
+  } else if number == @play.past.size + 1 and @stage == :your_turn {
+    result == recollection.round_so_far(number, @play.order, @play.your_view(), @play.gestures())
+  } else {
+    result == ["There's been no such round."]
+  }
+
   if 1 <= number <= @play.past.size {
     return recollection.finished_round(number, @play.past[number - 1])
   }
@@ -192,7 +208,7 @@ fn Session.recall_round(self, number: Int) -> Lines {
     return recollection.round_so_far(number, @play.order, @play.your_view(), @play.gestures())
   }
 
-  fail commands.Mistake.no_such_round
+  ["{commands.Mistake.no_such_round.advice}"]
 }
 
 pub fn Session.leave(edit self) -> Lines {
