@@ -78,6 +78,11 @@ Each rival has a habit that's the same in every game. NOTES.md gives them away.
   challenge. That the odds are right is only tested.
 - **`think any`.** With no other word, the lunches that it counts include the real one. Printing
   their bowls and totals, and that it counts no lunch that doesn't fit, are only tested.
+- **Recalling a round.** A finished round has one row for each bid, in order, with its real bidder,
+  lean, slide and gesture, and True is `yes` just when the bowls reach the bid. The ranking has
+  everyone once, hungriest first and then in speaking order. A round that hasn't begun isn't shown,
+  and looking one up leaves the game and its prompt as they were. Printing the first line, the
+  wording and layout of the cells, and the rows of the round that's being played are only tested.
 - **Your rivals' secrets.** The words for a round's opening, a bid, a tip and the prompt, and what
   `think` and `recall` work out, depend only on what you've seen and your own lunch and lean. That
   nothing is added to them, and that a refusal gives nothing away, is only tested.
@@ -87,7 +92,8 @@ The proofs are about calls that return, so they don't rule out a crash.
 ## What's only tested
 - **The printed text is true.** Whole games are read back, and each place, slide, habit, reveal,
   call and towel count is checked against the real round. Each final score that's possible without
-  calls, and a few with them, is checked for who's named the winner.
+  calls, and a few with them, is checked for who's named the winner. At every prompt of generated
+  games, each round so far is recalled and checked against what was printed as it was played.
 - **The prompt's moves work.** The lowest bid, the challenge, and the lowest and highest calls that
   a prompt offers are read from it and typed back, after each possible last bid and all through
   generated games.
@@ -99,7 +105,7 @@ The proofs are about calls that return, so they don't rule out a crash.
   was only proofread, as were the help and most advice. A rude sentence made of listed words could
   pass.
 - **The odds,** against a slow model in exact fractions, and the lean rates, the fairness of the
-  deal, how often a rival leans on a whim, `think` with any mix of words, `recall` and reading
+  deal, how often a rival leans on a whim, `think` with any mix of words, `recall kumo` and reading
   commands.
 - **The rivals' skill.** Over a hundred simulated games each, three ways of playing that ignore the
   seal get more than their share of the dunkings, reading it draws level, and using the habits too
