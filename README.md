@@ -52,42 +52,45 @@ still being played, it shows only your own bowls, with `?` for each bid's truth 
 Each rival has a habit that's the same in every game. NOTES.md gives them away.
 
 ## What's proved
-- **The seal.** Each slide that's recorded follows from the real bowls, places and leans. The ring
-  moves one place with each bid.
-- **The reveal.** A challenge or a call, yours or a rival's, files the round with its real bowls,
-  seats, leans, slides and gestures, and leaves earlier rounds as they were.
-- **Moves.** Bids only go up, and a lean starts with the leaner's own bid and at most once a round.
-  On your turn, a bid that keeps those rules is accepted and recorded as you made it, and so is a
-  challenge once someone has bid, if it names the last bid or none, or a call of any total. You
-  never challenge a bid other than the one you named, and no move is made for you that you didn't
-  type. A line that's refused, or a command that isn't a move, such as `think`, leaves the game as
-  it was. Reading your line as a command is only tested.
+These rules are proved of what the game records and works out. Reading your line as a command, and
+putting the right names and numbers into the printed text, are only tested. The proofs don't rule
+out a crash.
+
+- **The seal.** Each slide follows from the real bowls, places and leans. The ring moves one place
+  with each bid.
+- **The reveal.** When anyone challenges or calls, the round is recorded with its real bowls, seats,
+  leans, slides and gestures. Earlier rounds stay as they were.
+- **Bids.** Bids only go up. A wrestler starts to lean only as he bids, and at most once a round.
+- **Your moves.** On your turn, a bid that keeps those rules is accepted and recorded as you made
+  it. Once someone has bid, so is any call from 5 to 25, and a challenge that names the last bid or
+  none. You never challenge a bid other than the one you named, and no move is made for you.
+- **Asking is free.** A line that's refused, or a command that isn't a move, such as `think`, leaves
+  the game as it was. After you look up a round, the prompt is the same too.
 - **Towels.** Each wrestler has four, plus his right calls, less his dunkings. He's dunked only for
-  his own false bid, wrong challenge or wrong call, and a wrong call dunks nobody else. An exact bid
-  stands. Whoever got wet opens the next round, or the caller if nobody did.
+  his own false bid, wrong challenge or wrong call, and a wrong call dunks nobody else. A bid that
+  equals the total is true. Whoever got wet opens the next round, or the caller if nobody did.
 - **The end.** No game goes past round 15. It counts as over just when that round is done or someone
-  has no towel, and its winners are just those with the most. Announcing that is only tested.
-- **No peeking.** To choose a move, a rival is handed only his own lunch and lean, the bids and
-  slides, lean rates worked out from finished rounds, and a source of random numbers. So he doesn't
-  know the score either. That no secret gets into those random numbers is only tested.
-- **Habits.** A rival chooses once a turn, and the bid, lean, gesture and belief that are recorded
-  are the ones that he chose. The move is legal, and follows his habit. After a bid, he calls just
-  when his odds give a total three chances in four or better, and he names that total. He believes a
-  bid just when his odds give it a half or better, and Kumo and Botan start to lean only on bids
-  that they don't believe. He never raises to 25 if his odds make that likelier to lose than a
-  challenge. That the odds are right is only tested.
-- **`think any`.** With no other word, the lunches that it counts include the real one. Printing
-  their bowls and totals, and that it counts no lunch that doesn't fit, are only tested.
-- **Recalling a round.** A finished round has one row for each bid, in order, with its real bidder,
-  lean, slide and gesture, and True is `yes` just when the bowls reach the bid. The ranking has
-  everyone once, hungriest first and then in speaking order. A round that hasn't begun isn't shown,
-  and looking one up leaves the game and its prompt as they were. Printing the first line, the
-  wording and layout of the cells, and the rows of the round that's being played are only tested.
+  has no towel, and its winners are just those with the most towels. That the boat comes at that
+  moment, and that those winners are announced, is only tested.
+- **No peeking.** To choose a move, a rival is handed only his own seat, lunch and lean, the bids
+  and slides, how often everyone has leaned in finished rounds, and a source of random numbers.
+  Counting those leans, and that no secret gets into the random numbers, are only tested.
+- **A rival's move.** He chooses once a turn. His move is legal, follows his habit, and is recorded
+  as he chose it. Kumo and Botan start to lean only on bids that they don't believe.
+- **A rival's odds.** Once someone has bid, he calls just when his odds give a total three chances
+  in four or better, and he names that total. He believes his bid just when they give it a half or
+  better. He never raises to 25 if they make that likelier to lose than a challenge. That the odds
+  are right is only tested.
+- **`think any`.** With no other word, its search finds the lunch that was really eaten. That the
+  answer reports what was found, and that every lunch found fits the seal, are only tested.
+- **Recalling a round.** A round that hasn't begun isn't shown. A finished one has a row for each
+  bid, in order, made from that bid's real record. True is `yes` just when the bowls reach the bid,
+  and Leaning is right. What the other columns say, such as the size of a raise or the seal's
+  direction, is only tested. So are the first line, apart from its way of sorting, and the rows of
+  the round that's being played.
 - **Your rivals' secrets.** The words for a round's opening, a bid, a tip and the prompt, and what
   `think` and `recall` work out, depend only on what you've seen and your own lunch and lean. That
-  nothing is added to them, and that a refusal gives nothing away, is only tested.
-
-The proofs are about calls that return, so they don't rule out a crash.
+  nothing else is printed with them, and that a refusal gives nothing away, is only tested.
 
 ## What's only tested
 - **The printed text is true.** Whole games are read back, and each place, slide, habit, reveal,
@@ -104,9 +107,9 @@ The proofs are about calls that return, so they don't rule out a crash.
   has to use the words in src/proofread/words.txt, and every loser bows. That those lists are polite
   was only proofread, as were the help and most advice. A rude sentence made of listed words could
   pass.
-- **The odds,** against a slow model in exact fractions, and the lean rates, the fairness of the
-  deal, how often a rival leans on a whim, `think` with any mix of words, `recall kumo` and reading
-  commands.
+- **The odds,** against a slow model in exact fractions, and counting past leans, the fairness of
+  the deal, how often a rival leans on a whim, `think` with any mix of words, `recall kumo` and
+  reading commands.
 - **The rivals' skill.** Over a hundred simulated games each, three ways of playing that ignore the
   seal get more than their share of the dunkings, reading it draws level, and using the habits too
   gets fewer. A reader who also calls and leans ends with about as many towels as a rival.
