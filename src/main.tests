@@ -73,12 +73,12 @@ const first_pause: Str = "> Press Enter for round 1.\n"
 const first_turn: Str = "> You ate 5. Bid 16 or more, challenge 15, exactly 5 to 25, or think.\n"
 const your_opening: Str = "> You ate 4. Open with a bid from 5 to 25.\n"
 
-// Checks that, with seed 3, a line typed at this prompt adds just the advice and the prompt again
-// to the game that's played without it.
-fn check_refused(earlier: [Str], prompt: Str, line: Str, advice: Str, later: [Str]) {
-  plain = output_of(3, earlier + later)
+// Checks that a line typed at this prompt adds just the advice and the prompt again to the game
+// that's played without it.
+fn check_refused(earlier: [Str], prompt: Str, line: Str, advice: Str, later: [Str], seed: Int = 3) {
+  plain = output_of(seed, earlier + later)
   expect plain.count(prompt) == 1
-  expect output_of(3, earlier + [line] + later)
+  expect output_of(seed, earlier + [line] + later)
     == plain.replace(prompt, "{prompt}{advice}\n\n{prompt}")
 }
 
@@ -385,5 +385,81 @@ test "recall needs one rival or one round" with scenarios {
     for line in ["recall -1", "recall +1", "recall stew"] {
       check_refused(["", "x 16"], second_pause, line, rivals, [""])
     }
+  })
+}
+
+const range_advice: Str = "Everyone ate from 1 to 5 bowls, so a bid is from 5 to 25."
+const lean_advice: Str = `A lean goes with a bid: type the number and then "lean".`
+
+test "before a round, the advice is to begin it" with scenarios {
+  with_game(() => {
+    for line in ["start", "bid", "challenge genzo"] {
+      check_refused([], first_pause, line, `Press Enter to begin the round, or type "help".`, [""])
+    }
+
+    for line in ["lean", "l", "x", "exactly stew", "12"] {
+      check_refused([], first_pause, line, "The round hasn't begun yet.", [""])
+    }
+
+    check_refused([], first_pause, "26", range_advice, [""])
+  })
+}
+
+test "when every move is open, the advice may name any of them" with scenarios {
+  with_game(() => {
+    (line, advice) = each(
+      ("stew", `Type a number to bid, "challenge", or "help".`),
+      ("lean", lean_advice),
+      ("x", `Name the total, as in "exactly 16".`),
+      ("15", "The bid is already 15. Go higher, or challenge it."),
+    )
+
+    check_refused([""], first_turn, line, advice, ["c"])
+  })
+}
+
+test "the opener's advice is to bid" with scenarios {
+  with_game(() => {
+    (earlier, later) = (["", "x 16", ""], ["12 lean"])
+    for line in ["stew", ""] {
+      check_refused(earlier, your_opening, line, `Type a number to bid, or "help".`, later)
+    }
+
+    advice = "Nobody has bid yet. It's your honor to open."
+    for line in ["x", "x 16 lean"] { check_refused(earlier, your_opening, line, advice, later) }
+
+    check_refused(earlier, your_opening, "lean", lean_advice, later)
+  })
+}
+
+test "after a bid of 25, the advice is to challenge or call" with scenarios {
+  with_game(() => {
+    (earlier, later) = (["", "18", "", "", "19"], ["x 25"])
+    prompt = "> You ate 5. That leaves challenge 25, exactly 5 to 25, or think.\n"
+    advice = "The bid is already 25, and none is higher. Challenge it, or call the total."
+    for line in ["25", "20 lean", "lean"] {
+      check_refused(earlier, prompt, line, advice, later, seed: 6847)
+    }
+
+    for line in ["stew", ""] {
+      check_refused(earlier, prompt, line, `Type "challenge" or "help".`, later, seed: 6847)
+    }
+
+    check_refused(earlier, prompt, "x", `Name the total, as in "exactly 16".`, later, seed: 6847)
+    expect output_of(6847, earlier[..] + later).contains("The call of exactly 25 was right.")
+  })
+}
+
+test "a leaner's advice is just to bid" with scenarios {
+  with_game(() => {
+    earlier = ["", "12 lean"]
+    prompt = "> You ate 2 (leaning). Bid 19 or more, challenge 18, exactly 5 to 25, or think.\n"
+    leaning = "You're already leaning, and will be until the round ends. Just bid."
+    for line in ["lean", "19 lean"] {
+      check_refused(earlier, prompt, line, leaning, ["19"], seed: 10)
+    }
+
+    too_low = "The bid is already 18. Go higher, or challenge it."
+    check_refused(earlier, prompt, "18 lean", too_low, ["19"], seed: 10)
   })
 }
