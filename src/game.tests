@@ -338,6 +338,21 @@ pub fn after_opening(amount: Total) -> Game {
   game
 }
 
+// Returns a game in which it's the player's turn after these bids. If `leans`, he began to lean
+// with the fifth from last, which was his.
+pub fn after_bids(amounts: [Total], leans: Bool) -> Game {
+  require not leans or amounts.size >= 5
+
+  var game = Game(0)
+  game.order.swap(amounts.size % 5, game.your_view().seat)
+  for turn, amount in amounts {
+    starts_lean = leans and turn == amounts.size - 5
+    _ = game.speak(amount, starts_lean, Manner { gesture: none, believed: none })
+  }
+
+  game
+}
+
 // Has Genzo open the round with this bid, on a lunch of 15 bowls, with the player to speak next.
 pub fn opened_by_genzo(take game: Game, amount: Total) -> Game {
   game.order = everyone

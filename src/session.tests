@@ -187,6 +187,117 @@ test "each move that the prompt offers is accepted, all through a game" (
   }
 }
 
+// Each kind of move, with a line that's accepted if any of that kind is.
+table Move  | line: Str {
+  begin     | ""
+  bid       | "25"
+  lean      | "25 lean"
+  challenge | "challenge"
+  call      | "exactly 16"
+}
+
+// Returns the moves that a sentence of advice tells a newcomer to make. It knows every such
+// sentence, so that new advice can't go unread.
+fn moves_urged(sentence: Str) -> List<Move> {
+  masked = sentence.trim_suffix(".").words().map(word => {
+    is_name = stable.Rival.from_name(word.lower_ascii()) is not none
+    if is_name or word.to_int() is not none { "_" } else { "{word}" }
+  })
+
+  match masked.join(" ") {
+    `Press Enter to begin the round, or type "help"` => [:begin]
+    `Type a number to bid, or "help"` | "It's your honor to open" | "Just bid" => [:bid]
+    `Type a number to bid, "challenge", or "help"` => [:bid, :challenge]
+    "Go higher, or challenge it" => [:bid, :challenge]
+    `A lean goes with a bid: type the number and then "lean"` => [:bid, :lean]
+    `Type "challenge" or "help"` | "You can only challenge the last bid, which is _" => [:challenge]
+    "Challenge it, or call the total" => [:challenge, :call]
+    `Name the total, as in "exactly 16"` => [:call]
+    "The round hasn't begun yet" | "Nobody has bid yet" => []
+    "The bid is already _" | "The bid is already 25, and none is higher" => []
+    "You're already leaning, and will be until the round ends" => []
+    "Everyone ate from _ to _ bowls, so a bid is from _ to _" => []
+    "_ hasn't bid, so he can't be leaning" | "No rival has bid _ this round" => []
+    `Give his bowls from _ to 5, as in "botan=4" or "botan=1-3"` => []
+    "Your rivals are Genzo, Kumo, _ and _" => []
+    `Name a rival or a round, as in "recall kumo" or "recall 2"` => []
+    "There's been no such round" | "_ hasn't bid in a finished round yet" => []
+    else => panic("say here which moves this advice urges: {sentence}")
+  }
+}
+
+// Returns the answer to a line without the prompt, which has to be the same, or none if the game
+// moves on.
+fn reply_in_place(sitting: Session, line: Str) -> Lines? {
+  var after = copy sitting
+  answer = after.answer(line)
+  if after.stage != sitting.stage or after.play.your_view() != sitting.play.your_view() {
+    return none
+  }
+
+  expect answer.last_items(2) == sitting.prompt()
+  answer[..answer.size - 2]
+}
+
+// Types each line at this prompt. If it gets advice, each move that's urged has to be accepted, and
+// the advice has to be the same with other secrets.
+fn check_advice(sitting: Session, lines: [Text], pick: u32) {
+  refused = Move.all.filter(move => reply_in_place(sitting, move.line) is not none)
+  seat = sitting.play.your_view().seat
+  other = Session { ..sitting, play: game.lookalike(sitting.play, seat, pick) }
+  for line in lines {
+    reply = reply_in_place(sitting, line) else continue
+
+    // The help, and what `think` and `recall` find, begin with a blank line. Advice doesn't.
+    if reply[0] == "" { continue }
+    sentences = reply.join(" ").split_text(". ").map(sentence => "{sentence}")
+    expect sentences.filter(sentence => moves_urged(sentence).any(move => refused.has(move))) == []
+    expect reply_in_place(other, line) == reply
+  }
+}
+
+const vocabulary: List<Text> = [
+  "", "bid", "b", "lean", "l", "challenge", "c", "doubt", "it", "exactly", "x", "think", "recall",
+  "help", "kumo", "kumo=9", "stew", "4", "5", "24", "25", "26",
+]
+
+const short_lines: List<Text> =
+  vocabulary.flat_map(first => vocabulary.map(second => "{first} {second}"))
+
+test "advice urges only moves that are accepted, before anyone has bid" {
+  stage = each(Stage.before_round, Stage.your_turn)
+  check_advice(Session { play: game.after_bids([], false), stage }, short_lines, 0)
+}
+
+test "advice urges only moves that are accepted, whatever the last bid is" {
+  play = game.after_opening(each(5..=25))
+  check_advice(Session { play, stage: :your_turn }, short_lines, 0)
+}
+
+test "a leaner's advice urges only moves that are accepted, whatever the last bid is" {
+  play = game.after_bids([5, 6, 7, 8, each(9..=25)], true)
+  check_advice(Session { play, stage: :your_turn }, short_lines, 0)
+}
+
+test "advice urges only moves that are accepted, all through a game" (
+  seed: Int,
+  typed: [Typed; 8],
+  drawn: [[u8; 3]; 12],
+  pick: u32,
+) {
+  set_time_limit(120s)
+  lines =
+    vocabulary + drawn.map(words => words.map(word => vocabulary[word % vocabulary.size]).join(" "))
+  var sitting = Session(seed)
+  while not sitting.has_ended() {
+    for line in ["", typed[sitting.play.past.size % typed.size].line, "c", "25"] {
+      if sitting.has_ended() { break }
+      check_advice(sitting, lines, pick)
+      _ = sitting.answer(line)
+    }
+  }
+}
+
 // Plays on as the session should, and returns the narration of just those events.
 fn narrate_rivals(edit twin: Game) -> Lines {
   var lines: Lines = []
