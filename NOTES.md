@@ -13,7 +13,7 @@
 4. A rival's habit never fails and never changes, so I can learn it over several games.
 5. My towels, like everyone's, are four, plus my right calls, less my dunkings. I'm dunked only for
    my own false bid, wrong challenge or wrong call.
-6. Bids only go up, nobody leans twice in a round, and a line that's refused costs me nothing.
+6. Bids only go up, and nobody leans twice in a round.
 7. The wrestlers play well and stay courteous, whether they're winning or losing.
 8. Until a round ends, only the bids, the seal and the habits tell me anything of a rival's secrets.
 9. The win goes to whoever has the most dry towels, and never to the one who ran out.
@@ -26,6 +26,10 @@
 14. Everything that `recall` tells me of a round is true of that round.
 15. Looking up a round costs me nothing. The same prompt follows, and the game goes on just as if I
     hadn't asked.
+16. Advice never tells me to make a kind of move (a bid, a lean, a challenge or a call) that I can't
+    make at that prompt.
+17. A line that's refused or isn't understood costs me nothing, and its answer tells me nothing of a
+    rival's secrets.
 
 ## Other rules that a player would notice
 - The habits: Genzo leans after a modest bid, and starts after no other. Kumo hiccups when he
@@ -55,7 +59,14 @@
   Before the round or its first bid, it's answered as a plain `challenge` is. A number outside 5 to
   25 always gets the advice on that range.
 - A call before the round or its first bid, or outside 5 to 25, is refused as a challenge is. A call
-  with anything but one number is asked to name the total, whenever it's typed.
+  with anything but one number is asked to name the total once someone has bid. Until then, it's
+  told that the round hasn't begun, or that nobody has bid.
+- A line that isn't understood is pointed to `help`, and to Enter before a round, to a bid when I'm
+  to open, to a challenge after a bid of 25, and otherwise to a bid or a challenge.
+- `lean` alone is told the first of these that's true: the round hasn't begun, no bid is higher than
+  the 25 that was bid, I'm already leaning, or a lean goes with a bid.
+- A bid that's too low is told so, even if it has a second lean. After a bid of 25 it's told to
+  challenge or call, and not to go higher.
 - A number is digits alone, so `challenge -7` isn't understood, `x -7` is asked to name the total,
   and `think botan=+4` gets the advice on bowls.
 - In `think any`, a rival whom I suspect has leaned from just the bid that I suspect. Each lunch

@@ -13,6 +13,7 @@ pub type Command =
   | help
   | quit
 
+// Each has its usual advice. The session gives other advice at a prompt where that would mislead.
 pub table Mistake      | advice: Str {
   unknown              | "Type a number to bid, \"challenge\", or \"help\"."
   impossible_total     | "Everyone ate from 1 to 5 bowls, so a bid is from 5 to 25."

@@ -51,6 +51,8 @@ const welcome = """
 
   """
 
+const not_begun = "The round hasn't begun yet."
+
 // The game pauses before each round, so that what came before can be read.
 type Stage = before_round | your_turn | ended
 
@@ -110,8 +112,8 @@ pub fn Session.answer(edit self, line: Str) -> Lines {
   var lines = @obey(commands.parse(line)) catch problem {
     match problem {
       commands.Mistake(_) if @stage == :before_round and line.is_blank() => @start_round()
-      commands.Mistake(mistake) => ["{mistake.advice}"]
-      round.Refusal(refusal) => [advice(refusal)]
+      commands.Mistake(mistake) => [@mistake_advice(mistake)]
+      round.Refusal(refusal) => [refusal_advice(refusal)]
       thinking.Groundless(:has_not_bid(rival)) => [
         "{rival.title} hasn't bid, so he can't be leaning.",
       ]
@@ -122,8 +124,31 @@ pub fn Session.answer(edit self, line: Str) -> Lines {
   lines + @prompt()
 }
 
-fn advice(refusal: round.Refusal) -> Text {
+// Gives a mistake's usual advice, unless that would urge a move that can't be made at this prompt.
+fn Session.mistake_advice(self, mistake: commands.Mistake) -> Text {
+  if @stage == :before_round {
+    return match mistake {
+      :unknown => `Press Enter to begin the round, or type "help".`
+      :lean_without_bid | :call_without_total => not_begun
+      else => mistake.advice
+    }
+  }
+
+  seen = @play.your_view()
+  match mistake {
+    :unknown if seen.bids.is_empty() => `Type a number to bid, or "help".`
+    :unknown if seen.lowest_bid() is none => `Type "challenge" or "help".`
+    :call_without_total if seen.bids.is_empty() => refusal_advice(:no_bid_yet)
+    :lean_without_bid if seen.lowest_bid() is none => refusal_advice(:too_low(view.max_total))
+    :lean_without_bid if seen.lean is not none => refusal_advice(:already_leaning)
+    else => mistake.advice
+  }
+}
+
+fn refusal_advice(refusal: round.Refusal) -> Text {
   match refusal {
+    :too_low(last) if last == view.max_total =>
+      "The bid is already {last}, and none is higher. Challenge it, or call the total."
     :too_low(last) => "The bid is already {last}. Go higher, or challenge it."
     :already_leaning => "You're already leaning, and will be until the round ends. Just bid."
     :no_bid_yet => "Nobody has bid yet. It's your honor to open."
@@ -172,9 +197,7 @@ fn Session.obey(edit self, command: Command) -> Lines {
     :recall(rival) => recollection.recall(@play.past, rival)
     :recall_round(number) => @recall_round(number)
     :quit => @leave()
-    :bid(_, _) | :challenge(_) | :call(_) | :think(_) if @stage == :before_round => [
-      "The round hasn't begun yet.",
-    ]
+    :bid(_, _) | :challenge(_) | :call(_) | :think(_) if @stage == :before_round => [not_begun]
     :bid(amount, starts_lean) => {
       // allow(slow-guard): it looks at five towel counts.
       spoken = @play.bid(amount, starts_lean)

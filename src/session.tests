@@ -44,11 +44,20 @@ test "a refusal says the same in any game" (seed: Int) {
   var sitting = at_your_turn(seed)
   bids = sitting.play.your_view().bids
   last = bids[bids.size - 1].amount
+  var unbid = 25
+  while bids.any(bid => bid.amount == unbid) { unbid -= 1 }
+
   prompt = sitting.prompt()
+  too_low: Text = if last == 25 {
+    "The bid is already 25, and none is higher. Challenge it, or call the total."
+  } else {
+    "The bid is already {last}. Go higher, or challenge it."
+  }
+
   for (line, advice) in [
-    ("{last}", "The bid is already {last}. Go higher, or challenge it."),
+    ("{last}", too_low),
     ("26", "Everyone ate from 1 to 5 bowls, so a bid is from 5 to 25."),
-    ("think 25", "No rival has bid 25 this round."),
+    ("think {unbid}", "No rival has bid {unbid} this round."),
     ("recall seal", "Your rivals are Genzo, Kumo, Botan and Tetsu."),
   ] {
     expect sitting.answer(line) == [advice] + prompt
@@ -81,6 +90,19 @@ test "a challenge of any bid but the last is refused, and changes nothing" {
   }
 
   expect rest_of_game(sitting) == rest_of_game(start)
+}
+
+test "after a bid of 25, every bid or lean is told that none is higher, even a leaner's" {
+  sitting = Session {
+    play: game.after_bids([5, 6, 7, 8, 25], each(false, true)),
+    stage: :your_turn,
+  }
+
+  var lines: List<Text> = ["lean", "l"]
+  for amount in 5..=25 { lines += ["{amount}", "{amount} lean", "b l {amount}"] }
+
+  advice: Lines = ["The bid is already 25, and none is higher. Challenge it, or call the total."]
+  for line in lines { expect answer_of(sitting, line) == advice + sitting.prompt() }
 }
 
 test "a move between rounds isn't played blind" {
@@ -240,7 +262,7 @@ fn reply_in_place(sitting: Session, line: Str) -> Lines? {
 }
 
 // Types each line at this prompt. If it gets advice, each move that's urged has to be accepted, and
-// the advice has to be the same with other secrets.
+// the advice has to fit a terminal, and be the same with other secrets.
 fn check_advice(sitting: Session, lines: [Text], pick: u32) {
   refused = Move.all.filter(move => reply_in_place(sitting, move.line) is not none)
   seat = sitting.play.your_view().seat
@@ -252,6 +274,7 @@ fn check_advice(sitting: Session, lines: [Text], pick: u32) {
     if reply[0] == "" { continue }
     sentences = reply.join(" ").split_text(". ").map(sentence => "{sentence}")
     expect sentences.filter(sentence => moves_urged(sentence).any(move => refused.has(move))) == []
+    expect reply.all(advice => advice.size <= 80)
     expect reply_in_place(other, line) == reply
   }
 }

@@ -14,7 +14,7 @@ if cmp -s first other; then exit 1; fi
 
 # A huge line, and one that isn't UTF-8, are just misunderstood.
 { head -c 10000000 /dev/zero | tr '\0' x; printf '\n\377\376\nquit\n'; } | "$PROGRAM" > out
-test "$(grep -c '^Type a number' out)" = 2
+test "$(grep -c '^Press Enter to begin the round' out)" = 2
 
 # A huge `think` gets a short answer.
 { printf '\nthink'; yes ' any botan=1-3 tetsu' | head -n 500000 | tr -d '\n'; echo; } > guess

@@ -5,8 +5,8 @@ eaten edge eight ends enter every everyone exactly excusing far feet fewer find 
 floe folded foot for four fresh from fwoosh genzo genzo's gets gives gloong go goes great ground
 hand hands harbor hardly has hasn't haul he herring hiccups high higher him himself his holds honor
 hums iceberg in into is it just ka keel ker kind knees kumo kumo's ladle last launched leaned
-leaning leaving length level lies like looks lovely low lunch made moment more nobody notes of off
-on one open or order others out outward past pats pausing pip plip ploosh plop plunk pot press
+leaning leaving length level lies like looks lovely low lunch made moment more nobody none notes of
+off on one open or order others out outward past pats pausing pip plip ploosh plop plunk pot press
 quietly rainbow rains raises right ring ripple rivals robes round rounds sea seal secretly serve
 share skid skids skips slides slow small snores softly some speaking splash splish sploosh splosh
 stands stew still stone straight superb take takes temple tetsu tetsu's thanks that the their they
