@@ -260,6 +260,33 @@ test "think says when nothing fits its limits" with scenarios {
   })
 }
 
+test "think follows its suggestions with the safe way" with scenarios {
+  with_game(() => {
+    findings = """
+      No lunch would move the seal like that. The simplest suspicions that fit:
+        think 16  (Genzo leaning)
+      To allow for every lean that could fit, type "think any".
+      """
+    expect last_answer(10, ["", "12 lean", "think"])
+      == "Suppose that no rival is leaning.\n{findings}"
+    expect last_answer(10, ["", "12 lean", "think botan"])
+      == "Suppose that Botan has leaned since bidding 15.\n{findings}"
+  })
+}
+
+test "think doesn't mention the safe way when it has no suggestions" with scenarios {
+  with_game(() => {
+    (line, findings) = each(
+      ("think 16", "Total:  16\n  Ways:    1"),
+      ("think any", "Total:  14  15  16\n  Ways:    1   1   1"),
+      ("think botan=1", "Nothing fits all of that."),
+    )
+
+    answer = last_answer(10, ["", "12 lean", line])
+    expect answer.ends_with(findings) and not answer.contains("To allow for")
+  })
+}
+
 test "a limit that can't be read gets advice" with scenarios {
   with_game(() => {
     advice = `Give his bowls from 1 to 5, as in "botan=4" or "botan=1-3".`
