@@ -84,6 +84,38 @@ test "plain think any includes the real total and everyone's real bowls" (
   }
 }
 
+// Returns each command that an answer offers, whether it's listed or in quotes.
+fn commands_offered(lines: Lines) -> List<Text> {
+  lines.filter_map(line => {
+    rest = try line.cut_text("think").1
+    "think{rest.cut('(').0.cut('"').0}"
+  })
+}
+
+test "whenever think suggests what to type, one of its suggestions includes the real total" (
+  lunch: Lunch,
+  wants_to_lean: [Bool; 21],
+  seat: floe.Seat,
+) {
+  set_time_limit(120s)
+
+  // This is each of the player's turns, with no suspicion and with each rival's bid suspected.
+  for bid_count in seat..=21 by 5 {
+    seen = played(lunch, wants_to_lean[..bid_count]).view(seat)
+    var offers = Set.of([commands_offered(answer(seen, "think"))])
+    for turn, bid in seen.bids {
+      if turn % 5 != seat {
+        offers.add(commands_offered(answer(seen, "think {bid.amount}")))
+      }
+    }
+
+    for offered in offers {
+      shown = offered.flat_map(line => answer(seen, line)).filter(line => line.contains("Total:"))
+      expect offered.is_empty() or shown.any(line => line.words().has("{lunch.sum()}"))
+    }
+  }
+}
+
 // A slow model, which plays the round again with this lunch. A rival leans just when the seal would
 // otherwise miss its mark. Returns the leans, or none if no leans explain the lunch.
 fn model_leans(seen: View, lunch: Lunch) -> Leans? {
