@@ -44,7 +44,8 @@ bowl for the rest of the round. When the round ends, every tip is shown again wi
 | `help`, `quit` | see the rules, or leave |
 
 The words after `think` mix in any order, as in `think any kumo botan=1-3`, and all apply together.
-It counts each lunch that fits once.
+It counts each lunch that fits once. If no lunch fits your suspicions, it suggests the simplest ones
+that do. Those can all miss the real total, so it also points to `think any`, which never does.
 
 `recall 2` works at any prompt once round 2 has begun, and costs you nothing. While that round is
 still being played, it shows only your own bowls, with `?` for each bid's truth and a rival's lean.

@@ -34,6 +34,7 @@ pub fn think(order: Order, seen: View, guess: Guess) -> Lines {
   } else {
     ["No lunch would move the seal like that. The simplest suspicions that fit:"]
       + simplest_suspicions(order, seen)
+      + [`To allow for every lean that could fit, type "think any".`]
   }
 
   [""] + narration.wrapped(supposition(order, seen, leans, guess)) + findings

@@ -28,13 +28,15 @@ test "the right suspicion finds the truth, and the player's own lean is allowed 
   expect think(everyone, seen, Guess {})[2].starts_with("No lunch would")
 }
 
+const safe_way = `To allow for every lean that could fit, type "think any".`
+
 test "a wrong suspicion is answered with the simplest ones that fit" {
   faked = seen_after([(8, true), (9, true), (10, false), (11, false), (12, false)])
-  expect think(everyone, faked, Guess {})[3..] == ["  think 9  (Genzo leaning)"]
+  expect think(everyone, faked, Guess {})[3..] == ["  think 9  (Genzo leaning)", safe_way]
 
   honest = seen_after([(8, false), (9, false), (10, false), (11, false), (12, false)])
   expect think(everyone, honest, Guess { suspicions: [:bid(9)] })[3..]
-    == ["  think  (no rival leaning)"]
+    == ["  think  (no rival leaning)", safe_way]
 }
 
 test "only a rival's bid can be suspected" {
@@ -169,11 +171,12 @@ test "any mix of words finds the lunches that a slow model does" (
   }
 
   lines = think(everyone, seen, guess)
+  expect lines.has(safe_way) == lines.any(line => line.starts_with("  think"))
   if not due.is_empty() {
     expect lines.last_items(3) == [helpings(everyone, due)] + totals(due)
   } else if others_may_lean or not guess.limits.is_empty() {
     expect lines.last() == "Nothing fits all of that."
   } else {
-    expect lines.any(line => line.starts_with("No lunch would"))
+    expect lines.any(line => line.starts_with("No lunch would")) and lines.last() == safe_way
   }
 }
