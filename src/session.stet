@@ -84,6 +84,11 @@ pub fn Session.answer(edit self, line: Str) -> Lines {
     identical(self, old self)
   }
 
+  // A line that's misunderstood gets just its advice, and the same prompt.
+  claim if not starts_round and commands.parse(line) fails commands.Mistake(mistake) {
+    result == [(old self).mistake_advice(mistake)] + (old self).prompt()
+  }
+
   // A command is obeyed once, and nothing else moves for the player.
   claim before Session.obey(_, command) {
     commands.parse(line) returns parsed and command == parsed
@@ -145,6 +150,13 @@ fn Session.mistake_advice(self, mistake: commands.Mistake) -> Text {
   }
 }
 
+// That advice doesn't depend on what's hidden from the player.
+pub proof fn advice_keeps_secrets(one: Session, other: Session, mistake: commands.Mistake) {
+  require one.stage == other.stage and one.play.looks_like(other.play)
+
+  claim one.mistake_advice(mistake) == other.mistake_advice(mistake)
+}
+
 fn refusal_advice(refusal: round.Refusal) -> Text {
   match refusal {
     :too_low(last) if last == view.max_total =>
@@ -179,6 +191,12 @@ fn Session.obey(edit self, command: Command) -> Lines {
 
   claim if old @stage == :your_turn and command is :call(_) {
     Game.call.calls.size == 1 and succeeds == (Game.call returned _)
+  }
+
+  // A challenge that names a bid and is accepted settles that bid.
+  claim if succeeds and old @stage == :your_turn and command is :challenge(some(amount)) {
+    @play.past.size == (old @play).past.size + 1
+      and @play.past[(old @play).past.size].secrets.last_amount() == amount
   }
 
   // What `think` and `recall` say comes from the player's own view and from finished rounds.
