@@ -1,10 +1,11 @@
 # Notes
 
 ## Open questions about the spec
-- Should `recall 2` show everything while round 2 is still being played? The ticket asks for
-  everyone's bowls, True and Leaning "for any round that has begun", but that would give away the
-  rivals' secrets, against rule 8. The rule is kept: until the round ends, `recall` shows just what
-  I've seen and my own lunch and lean, with `?` for True and for a rival's Leaning.
+- Should `call 25` be a call? After a bid of 25 I'm advised to "call the total", but only `exactly`
+  and `x` do that, as the prompt shows. For now `call 25` isn't understood.
+- Should a faulty `think` before a round be told that the round hasn't begun? For now
+  `think botan=6` is told how to give the bowls, though `think botan=4` is then refused. It isn't a
+  move, so rule 16 doesn't cover it.
 
 ## Rules that must always hold
 1. The seal never lies: each slide follows from the real bowls, places and leans.
@@ -38,6 +39,7 @@
 - Kumo is "truthful" when he believes his bid: he puts its chance at a half or better. He may be
   wrong, so a hiccup can come with a false bid.
 - A habit needn't be learnable within each game. Kumo may go a whole game without a bluff.
+- A player who knows all the habits should usually win.
 - A modest bid raises by one, or opens at 12 or less.
 - A lean starts with one of the leaner's own bids, and is held until the round ends.
 - Tetsu starts to lean on half his chances. Kumo and Botan do on half their bluffs, with no sign.
@@ -45,7 +47,7 @@
   leaned in this game.
 - A rival may jump to any bid that he gives a fair chance, even 25, when a lower one would be safer.
 - After any bid, even 25, the rival whose turn it is calls just when his odds give one total three
-  chances in four or better, and he names that total.
+  chances in four or better, and he names that total. He does so even if a challenge can't lose.
 - After a challenge or a call, rivals also own up to the bids that they didn't believe.
 - A call takes no lean, shows no gesture and doesn't move the ring. The bids of a called round count
   in `recall` and in what rivals remember of leans. The call itself isn't a bid, and doesn't.
@@ -74,6 +76,6 @@
 - In `think`, a limit's name is checked before its bowls, and its rival needn't have bid. With `any`
   or a limit, if no lunch fits, it says "Nothing fits all of that." and suggests no suspicions.
 - A round begins when I press Enter for it. Until then, `recall` says there's been no such round.
-- In the round that's being played, True is `?` even for a bid that I could work out. Before its
-  first bid, `recall` shows the heading and no rows.
+- The round that's being played keeps its secrets in `recall`, and True is `?` even for a bid that I
+  could work out. Before its first bid, `recall` shows the heading and no rows.
 - The game waits for Enter before each round. The end of the input is the same as `quit`.

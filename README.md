@@ -44,13 +44,17 @@ bowl for the rest of the round. When the round ends, every tip is shown again wi
 | `help`, `quit` | see the rules, or leave |
 
 The words after `think` mix in any order, as in `think any kumo botan=1-3`, and all apply together.
-It counts each lunch that fits once. If no lunch fits your suspicions, it suggests the simplest ones
-that do. Those can all miss the real total, so it also points to `think any`, which never does.
+It counts each lunch that fits once. Without `any` or a limit on bowls, if no lunch fits, it
+suggests the simplest suspicions that would. Those can all miss the real total, so it then points to
+`think any`, which always includes it.
 
 `recall 2` works at any prompt once round 2 has begun, and costs you nothing. While that round is
 still being played, it shows only your own bowls, with `?` for each bid's truth and a rival's lean.
 
 Each rival has a habit that's the same in every game. NOTES.md gives them away.
+
+No prompt follows the ending, so nothing can be recalled then. The ending and `quit` both print the
+game's seed, so that you can replay it. Ctrl-C stops the game at once, without printing its seed.
 
 ## What's proved
 These rules are proved of what the game records and works out. Reading your line as a command, and
@@ -90,8 +94,10 @@ out a crash.
   direction, is only tested. So are the first line, apart from its way of sorting, and the rows of
   the round that's being played.
 - **Your rivals' secrets.** The words for a round's opening, a bid, a tip and the prompt, and what
-  `think` and `recall` work out, depend only on what you've seen and your own lunch and lean. That
-  nothing else is printed with them, and that a refusal gives nothing away, is only tested.
+  `think` and `recall` work out, depend only on what you've seen and your own lunch and lean. So
+  does the whole answer to a line that can't be read as a command, apart from Enter before a round.
+  That nothing else is printed with the others, and that refusing a move or a suspicion gives
+  nothing away, is only tested.
 
 ## What's only tested
 - **The printed text is true.** Whole games are read back, and each place, slide, habit, reveal,
@@ -101,6 +107,10 @@ out a crash.
 - **The prompt's moves work.** The lowest bid, the challenge, and the lowest and highest calls that
   a prompt offers are read from it and typed back, after each possible last bid and all through
   generated games.
+- **Advice fits the moment.** Lines made of the game's words, numbers and nonsense are typed before
+  a round, at an opening, after each possible last bid with and without your lean, and all through
+  generated games. Each kind of move that the advice urges has to be accepted at that prompt. When
+  `think` suggests what to type, one of its suggestions has to include the real total.
 - **Nothing else leaks.** Through generated games, the hidden bowls and leans are swapped for others
   that fit, and neither a rival's move nor the answer to a line that makes no move may change. A
   move is answered with just its narration and the prompt.
