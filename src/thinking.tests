@@ -97,24 +97,20 @@ fn commands_offered(lines: Lines) -> List<Text> {
 test "whenever think suggests what to type, one of its suggestions includes the real total" (
   lunch: Lunch,
   wants_to_lean: [Bool; 21],
-  seat: floe.Seat,
+  bid_count: BidCount,
 ) {
   set_time_limit(120s)
-
-  // This is each of the player's turns, with no suspicion and with each rival's bid suspected.
-  for bid_count in seat..=21 by 5 {
-    seen = played(lunch, wants_to_lean[..bid_count]).view(seat)
-    var offers = Set.of([commands_offered(answer(seen, "think"))])
-    for turn, bid in seen.bids {
-      if turn % 5 != seat {
-        offers.add(commands_offered(answer(seen, "think {bid.amount}")))
-      }
+  seen = played(lunch, wants_to_lean[..bid_count]).view(bid_count % 5)
+  var offers = Set.of([commands_offered(answer(seen, "think"))])
+  for turn, bid in seen.bids {
+    if turn % 5 != seen.seat {
+      offers.add(commands_offered(answer(seen, "think {bid.amount}")))
     }
+  }
 
-    for offered in offers {
-      shown = offered.flat_map(line => answer(seen, line)).filter(line => line.contains("Total:"))
-      expect offered.is_empty() or shown.any(line => line.words().has("{lunch.sum()}"))
-    }
+  for offered in offers {
+    shown = offered.flat_map(line => answer(seen, line)).filter(line => line.contains("Total:"))
+    expect offered.is_empty() or shown.any(line => line.words().has("{lunch.sum()}"))
   }
 }
 
