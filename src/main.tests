@@ -1,7 +1,59 @@
 // These tests run the real main on a simulated machine.
 import server/scenarios { becomes_true, run_command, start_command }
 
+// These are prompts of the game with seed 3.
+const first_pause: Str = "> Press Enter for round 1.\n"
+const first_turn: Str = "> You ate 5. Bid 16 or more, challenge 15, exactly 5 to 25, or think.\n"
+const second_pause: Str = "> Press Enter for round 2.\n"
+const your_opening: Str = "> You ate 4. Open with a bid from 5 to 25.\n"
+
+// This is the advice that several tests expect.
+const not_begun: Str = "The round hasn't begun yet."
+const no_bid_yet: Str = "Nobody has bid yet. It's your honor to open."
+const general_advice: Str = `Type a number to bid, "challenge", or "help".`
+const range_advice: Str = "Everyone ate from 1 to 5 bowls, so a bid is from 5 to 25."
+const lean_advice: Str = `A lean goes with a bid: type the number and then "lean".`
+const call_advice: Str = `Name the total, as in "exactly 16".`
+const rivals_advice: Str = "Your rivals are Genzo, Kumo, Botan and Tetsu."
+
 fn with_game(scene: fn()) { scenarios.run(main, autostart: false, scene) }
+
+// Plays a new game in which these lines are typed, and returns all that's printed.
+fn output_of(seed: Int, typed: [Str]) -> Text {
+  outcome = run_command("--seed {seed}", input: "{typed.join("\n")}\n")
+  expect outcome.exit_code == 0 and outcome.stderr == ""
+  outcome.stdout
+}
+
+// Returns the reply to the last of these lines, which has to be followed by the same prompt again.
+fn last_reply(seed: Int, typed: [Str]) -> Text {
+  output = output_of(seed, typed)
+  pieces = output.split_text("\n> ").list()
+  (prompt, some(reply)) = pieces[pieces.size - 2].cut('\n') else panic("a prompt is a whole line")
+  expect pieces[pieces.size - 1].starts_with("{prompt}\n")
+  reply.trim()
+}
+
+// Checks that a line typed at this prompt adds just the reply and the prompt again to the game
+// that's played without it.
+fn check_reply(earlier: [Str], prompt: Str, line: Str, reply: Str, later: [Str], seed: Int = 3) {
+  plain = output_of(seed, earlier + later)
+  expect plain.count(prompt) == 1
+  expect output_of(seed, earlier + [line] + later)
+    == plain.replace(prompt, "{prompt}{reply}\n\n{prompt}")
+}
+
+fn first_reveal(output: Str) -> Str {
+  (_, some(rest)) = output.cut_text("Out come the bowls") else panic("no round has ended")
+  rest.cut_text("\nWith ").0
+}
+
+// Checks how round 2 begins.
+fn check_second_round(output: Str, towels: Str, opener: Str) {
+  (_, some(second)) = output.cut_text("--- Round 2 ") else panic("there's no round 2")
+  expect second.lines()[1] == "Dry towels: {towels}."
+  expect second.lines()[2].starts_with("Speaking order: {opener},")
+}
 
 test "each prompt is shown before the game waits for its answer" with scenarios {
   with_game(() => {
@@ -42,13 +94,6 @@ test "a seed has to be a number" with scenarios {
   with_game(() => { expect run_command("--seed soup").exit_code == 2 })
 }
 
-// Plays a new game in which these lines are typed, and returns all that's printed.
-fn output_of(seed: Int, typed: [Str]) -> Text {
-  outcome = run_command("--seed {seed}", input: "{typed.join("\n")}\n")
-  expect outcome.exit_code == 0 and outcome.stderr == ""
-  outcome.stdout
-}
-
 test "a challenge that names the last bid is the same as a plain one" with scenarios {
   with_game(() => {
     output = output_of(3, ["", each("challenge 15", "c 15", "doubt 15", "  CHALLENGE   15 ")])
@@ -68,20 +113,6 @@ test "a challenge that names a false bid wins the round" with scenarios {
   })
 }
 
-// These are prompts of the game with seed 3.
-const first_pause: Str = "> Press Enter for round 1.\n"
-const first_turn: Str = "> You ate 5. Bid 16 or more, challenge 15, exactly 5 to 25, or think.\n"
-const your_opening: Str = "> You ate 4. Open with a bid from 5 to 25.\n"
-
-// Checks that a line typed at this prompt adds just the advice and the prompt again to the game
-// that's played without it.
-fn check_refused(earlier: [Str], prompt: Str, line: Str, advice: Str, later: [Str], seed: Int = 3) {
-  plain = output_of(seed, earlier + later)
-  expect plain.count(prompt) == 1
-  expect output_of(seed, earlier + [line] + later)
-    == plain.replace(prompt, "{prompt}{advice}\n\n{prompt}")
-}
-
 test "a challenge that names another bid is told the last one" with scenarios {
   with_game(() => {
     refusal = "You can only challenge the last bid, which is 15.\n\n{first_turn}"
@@ -94,21 +125,19 @@ test "a challenge that names an impossible total gets the range, whenever it's t
     with scenarios {
   with_game(() => {
     line = each("challenge 4", "c 26", "c 99999999999999999999")
-    advice = "Everyone ate from 1 to 5 bowls, so a bid is from 5 to 25."
-    check_refused([], first_pause, line, advice, [""])
-    check_refused([""], first_turn, line, advice, ["c"])
-    check_refused(["", "c", ""], your_opening, line, advice, ["12"])
+    check_reply([], first_pause, line, range_advice, [""])
+    check_reply([""], first_turn, line, range_advice, ["c"])
+    check_reply(["", "c", ""], your_opening, line, range_advice, ["12"])
   })
 }
 
 test "a challenge that names a bid too early is answered as a plain one is" with scenarios {
   with_game(() => {
     line = each("challenge 15", "challenge")
-    check_refused([], first_pause, line, "The round hasn't begun yet.", [""])
+    check_reply([], first_pause, line, not_begun, [""])
 
     // The next round's opening shows that no towel was lost for it.
-    advice = "Nobody has bid yet. It's your honor to open."
-    check_refused(["", "c", ""], your_opening, line, advice, ["5", "c", ""])
+    check_reply(["", "c", ""], your_opening, line, no_bid_yet, ["5", "c", ""])
     expect output_of(3, ["", "c", "", line]).contains("Dry towels: you 3,")
   })
 }
@@ -116,7 +145,7 @@ test "a challenge that names a bid too early is answered as a plain one is" with
 test "a challenge followed by anything but one number isn't understood" with scenarios {
   with_game(() => {
     line = each("challenge genzo", "challenge 15 lean", "c 15 15")
-    check_refused([""], first_turn, line, `Type a number to bid, "challenge", or "help".`, ["c"])
+    check_reply([""], first_turn, line, general_advice, ["c"])
   })
 }
 
@@ -126,18 +155,6 @@ test "the advice to challenge it can be typed back" with scenarios {
     expect output.contains("Go higher, or challenge it.")
     expect output == output_of(3, ["", "12", "challenge"])
   })
-}
-
-// Checks how round 2 begins.
-fn check_second_round(output: Str, towels: Str, opener: Str) {
-  (_, some(second)) = output.cut_text("--- Round 2 ") else panic("there's no round 2")
-  expect second.lines()[1] == "Dry towels: {towels}."
-  expect second.lines()[2].starts_with("Speaking order: {opener},")
-}
-
-fn first_reveal(output: Str) -> Str {
-  (_, some(rest)) = output.cut_text("Out come the bowls") else panic("no round has ended")
-  rest.cut_text("\nWith ").0
 }
 
 test "a right call on a bid that stands wins a towel, and nobody gets wet" with scenarios {
@@ -171,21 +188,19 @@ test "a wrong call dunks just the caller, whether or not the bid stands" with sc
 test "a call needs one total from 5 to 25" with scenarios {
   with_game(() => {
     for line in ["exactly", "x stew", "exactly 16 lean", "x 16 16"] {
-      check_refused([""], first_turn, line, `Name the total, as in "exactly 16".`, ["challenge it"])
+      check_reply([""], first_turn, line, call_advice, ["challenge it"])
     }
 
-    advice = "Everyone ate from 1 to 5 bowls, so a bid is from 5 to 25."
     for line in ["x 4", "x 26"] {
-      check_refused([""], first_turn, line, advice, ["challenge it"])
+      check_reply([""], first_turn, line, range_advice, ["challenge it"])
     }
   })
 }
 
 test "a call that comes too early is answered as a challenge is" with scenarios {
   with_game(() => {
-    check_refused([], first_pause, "x 15", "The round hasn't begun yet.", [""])
-    advice = "Nobody has bid yet. It's your honor to open."
-    check_refused(["", "challenge it", ""], your_opening, "x 15", advice, ["5", "c", ""])
+    check_reply([], first_pause, "x 15", not_begun, [""])
+    check_reply(["", "challenge it", ""], your_opening, "x 15", no_bid_yet, ["5", "c", ""])
   })
 }
 
@@ -210,31 +225,25 @@ test "a lean can fool a rival into a wrong call" with scenarios {
   })
 }
 
-// Returns the answer to a line that's typed on the first turn with seed 3, up to the same prompt.
-fn thought(line: Str) -> Text {
-  output = output_of(3, ["", line])
-  [_, answer, _] = output.split_text(first_turn).list() else panic("the prompt should come twice")
-  answer.trim()
-}
-
 test "think any allows for every lean that isn't suspected" with scenarios {
   with_game(() => {
-    expect thought("think any") == """
+    expect last_reply(3, ["", "think any"]) == """
       Suppose that each rival may have leaned from any one of his bids, or not at
       all.
         Bowls: Botan 1-5, Tetsu 2-3, Kumo 1-3, Genzo 3-5, you 5
         Total:  12  13  14  15  16  18  19  20  21
         Ways:    1   2   1   1   1   1   1   1   1
       """
-    expect thought("think any tetsu").ends_with("Total:  13  14  15  16\n  Ways:    1   1   1   1")
+    expect last_reply(3, ["", "think any tetsu"])
+      .ends_with("Total:  13  14  15  16\n  Ways:    1   1   1   1")
   })
 }
 
 test "limits on bowls all apply together, and are all said" with scenarios {
   with_game(() => {
-    expect thought("think BOTAN=1-3 any")
+    expect last_reply(3, ["", "think BOTAN=1-3 any"])
       .ends_with("Total:  12  13  14  15  16  18\n  Ways:    1   2   1   1   1   1")
-    expect thought("think tetsu any botan=1-3 botan=3-5") == """
+    expect last_reply(3, ["", "think tetsu any botan=1-3 botan=3-5"]) == """
       Suppose that Tetsu has leaned since bidding 13, and that each other rival may
       have leaned from any one of his bids, or not at all, and that Botan ate 1 to 3
       bowls, and that Botan ate 3 to 5 bowls.
@@ -247,15 +256,15 @@ test "limits on bowls all apply together, and are all said" with scenarios {
 
 test "think says when nothing fits its limits" with scenarios {
   with_game(() => {
-    expect thought("think tetsu genzo botan=4-5") == """
+    expect last_reply(3, ["", "think tetsu genzo botan=4-5"]) == """
       Suppose that Tetsu has leaned since bidding 13 and Genzo has leaned since
       bidding 15, and that no other rival is leaning, and that Botan ate 4 to 5
       bowls.
       Nothing fits all of that.
       """
-    expect thought("think any kumo=1 kumo=2")
+    expect last_reply(3, ["", "think any kumo=1 kumo=2"])
       .ends_with("Kumo ate 1 bowl, and that Kumo ate 2 bowls.\nNothing fits all of that.")
-    expect thought("think botan=3")
+    expect last_reply(3, ["", "think botan=3"])
       == "Suppose that no rival is leaning, and that Botan ate 3 bowls.\nNothing fits all of that."
   })
 }
@@ -267,9 +276,9 @@ test "think follows its suggestions with the safe way" with scenarios {
         think 16  (Genzo leaning)
       To allow for every lean that could fit, type "think any".
       """
-    expect last_answer(10, ["", "12 lean", "think"])
+    expect last_reply(10, ["", "12 lean", "think"])
       == "Suppose that no rival is leaning.\n{findings}"
-    expect last_answer(10, ["", "12 lean", "think botan"])
+    expect last_reply(10, ["", "12 lean", "think botan"])
       == "Suppose that Botan has leaned since bidding 15.\n{findings}"
   })
 }
@@ -282,7 +291,7 @@ test "think doesn't mention the safe way when it has no suggestions" with scenar
       ("think botan=1", "Nothing fits all of that."),
     )
 
-    answer = last_answer(10, ["", "12 lean", line])
+    answer = last_reply(10, ["", "12 lean", line])
     expect answer.ends_with(findings) and not answer.contains("To allow for")
   })
 }
@@ -291,20 +300,12 @@ test "a limit that can't be read gets advice" with scenarios {
   with_game(() => {
     advice = `Give his bowls from 1 to 5, as in "botan=4" or "botan=1-3".`
     for line in ["think botan=6", "think botan=3-1", "think botan="] {
-      check_refused([""], first_turn, line, advice, ["c"])
+      check_reply([""], first_turn, line, advice, ["c"])
     }
 
-    check_refused(
-      [""],
-      first_turn,
-      "think you=5",
-      "Your rivals are Genzo, Kumo, Botan and Tetsu.",
-      ["c"],
-    )
+    check_reply([""], first_turn, "think you=5", rivals_advice, ["c"])
   })
 }
-
-const second_pause: Str = "> Press Enter for round 2.\n"
 
 test "a finished round is recalled by its number, at any prompt" with scenarios {
   with_game(() => {
@@ -318,22 +319,14 @@ test "a finished round is recalled by its number, at any prompt" with scenarios 
         Kumo   14, up 1     yes   no       4 east  He hiccups.
         Genzo  15, up 1     yes   began    1 east  -
       """
-    check_refused(["", "x 16"], second_pause, line, due, ["", "25"])
-    check_refused(["", "x 16", ""], your_opening, line, due, ["25"])
+    check_reply(["", "x 16"], second_pause, line, due, ["", "25"])
+    check_reply(["", "x 16", ""], your_opening, line, due, ["25"])
   })
-}
-
-// Returns the answer to the last of these lines, without the prompts around it.
-fn last_answer(seed: Int, typed: [Str]) -> Text {
-  output = output_of(seed, typed)
-  pieces = output.split_text("\n> ").list()
-  (_, some(answer)) = pieces[pieces.size - 2].cut('\n') else panic("a prompt is a whole line")
-  answer.trim()
 }
 
 test "equal eaters are recalled in that round's speaking order" with scenarios {
   with_game(() => {
-    expect last_answer(3, ["", "x 16", "recall 1", "", "recall 1", "25", "recall 2"]) == """
+    expect last_reply(3, ["", "x 16", "recall 1", "", "recall 1", "25", "recall 2"]) == """
       Round 2, hungriest first: you 4, Tetsu 4, Kumo 4, Botan 1, Genzo 1.
         Who    Bid          True  Leaning  Seal    Manner
         you    25, opening  no    no       3 east  -
@@ -343,7 +336,7 @@ test "equal eaters are recalled in that round's speaking order" with scenarios {
 
 test "a recalled bid is true by the bowls, not by belief, and a call has no row" with scenarios {
   with_game(() => {
-    expect last_answer(38, ["", "13 lean", "recall 1"]) == """
+    expect last_reply(38, ["", "13 lean", "recall 1"]) == """
       Round 1, hungriest first: Tetsu 4, Genzo 2, Kumo 2, Botan 1, you 1.
         Who    Bid          True  Leaning  Seal    Manner
         Genzo  9, opening   yes   began    1 west  -
@@ -357,7 +350,7 @@ test "a recalled bid is true by the bowls, not by belief, and a call has no row"
 
 test "a lean is recalled as still held on the leaner's next bid" with scenarios {
   with_game(() => {
-    expect last_answer(10, ["", "12 lean", "19", "recall 1"]) == """
+    expect last_reply(10, ["", "12 lean", "19", "recall 1"]) == """
       Round 1, hungriest first: Botan 5, Kumo 4, Tetsu 3, you 2, Genzo 1.
         Who    Bid          True  Leaning  Seal    Manner
         Tetsu  11, opening  yes   began    1 west  He hums softly.
@@ -373,7 +366,7 @@ test "a lean is recalled as still held on the leaner's next bid" with scenarios 
 
 test "the round that's being played is recalled without its secrets" with scenarios {
   with_game(() => {
-    expect last_answer(10, ["", "12 lean", "recall 1"]) == """
+    expect last_reply(10, ["", "12 lean", "recall 1"]) == """
       Round 1 so far: you ate 2. The other bowls and leans are still secret.
         Who    Bid          True  Leaning  Seal    Manner
         Tetsu  11, opening  ?     ?        1 west  He hums softly.
@@ -383,7 +376,7 @@ test "the round that's being played is recalled without its secrets" with scenar
         Kumo   17, up 1     ?     ?        1 east  He hiccups.
         Tetsu  18, up 1     ?     ?        level   He hums softly.
       """
-    expect last_answer(3, ["", "x 16", "", "recall 2"]) == """
+    expect last_reply(3, ["", "x 16", "", "recall 2"]) == """
       Round 2 so far: you ate 4. The other bowls and leans are still secret.
         Who    Bid          True  Leaning  Seal    Manner
       """
@@ -393,10 +386,10 @@ test "the round that's being played is recalled without its secrets" with scenar
 test "a round that hasn't begun can't be recalled, even if it has been dealt" with scenarios {
   with_game(() => {
     advice = "There's been no such round."
-    check_refused([], first_pause, "recall 1", advice, [""])
-    check_refused([""], first_turn, "recall 2", advice, ["c"])
+    check_reply([], first_pause, "recall 1", advice, [""])
+    check_reply([""], first_turn, "recall 2", advice, ["c"])
     for number in ["0", "2", "3", "16", "9223372036854775807", "99999999999999999999"] {
-      check_refused(["", "x 16"], second_pause, "recall {number}", advice, [""])
+      check_reply(["", "x 16"], second_pause, "recall {number}", advice, [""])
     }
   })
 }
@@ -405,43 +398,39 @@ test "recall needs one rival or one round" with scenarios {
   with_game(() => {
     advice = `Name a rival or a round, as in "recall kumo" or "recall 2".`
     for line in ["recall", "recall 1 2", "recall kumo 1"] {
-      check_refused(["", "x 16"], second_pause, line, advice, [""])
+      check_reply(["", "x 16"], second_pause, line, advice, [""])
     }
 
-    rivals = "Your rivals are Genzo, Kumo, Botan and Tetsu."
     for line in ["recall -1", "recall +1", "recall stew"] {
-      check_refused(["", "x 16"], second_pause, line, rivals, [""])
+      check_reply(["", "x 16"], second_pause, line, rivals_advice, [""])
     }
   })
 }
 
-const range_advice: Str = "Everyone ate from 1 to 5 bowls, so a bid is from 5 to 25."
-const lean_advice: Str = `A lean goes with a bid: type the number and then "lean".`
-
 test "before a round, the advice is to begin it" with scenarios {
   with_game(() => {
     for line in ["start", "bid", "challenge genzo"] {
-      check_refused([], first_pause, line, `Press Enter to begin the round, or type "help".`, [""])
+      check_reply([], first_pause, line, `Press Enter to begin the round, or type "help".`, [""])
     }
 
     for line in ["lean", "l", "x", "exactly stew", "12"] {
-      check_refused([], first_pause, line, "The round hasn't begun yet.", [""])
+      check_reply([], first_pause, line, not_begun, [""])
     }
 
-    check_refused([], first_pause, "26", range_advice, [""])
+    check_reply([], first_pause, "26", range_advice, [""])
   })
 }
 
 test "when every move is open, the advice may name any of them" with scenarios {
   with_game(() => {
     (line, advice) = each(
-      ("stew", `Type a number to bid, "challenge", or "help".`),
+      ("stew", general_advice),
       ("lean", lean_advice),
-      ("x", `Name the total, as in "exactly 16".`),
+      ("x", call_advice),
       ("15", "The bid is already 15. Go higher, or challenge it."),
     )
 
-    check_refused([""], first_turn, line, advice, ["c"])
+    check_reply([""], first_turn, line, advice, ["c"])
   })
 }
 
@@ -449,13 +438,12 @@ test "the opener's advice is to bid" with scenarios {
   with_game(() => {
     (earlier, later) = (["", "x 16", ""], ["12 lean"])
     for line in ["stew", ""] {
-      check_refused(earlier, your_opening, line, `Type a number to bid, or "help".`, later)
+      check_reply(earlier, your_opening, line, `Type a number to bid, or "help".`, later)
     }
 
-    advice = "Nobody has bid yet. It's your honor to open."
-    for line in ["x", "x 16 lean"] { check_refused(earlier, your_opening, line, advice, later) }
+    for line in ["x", "x 16 lean"] { check_reply(earlier, your_opening, line, no_bid_yet, later) }
 
-    check_refused(earlier, your_opening, "lean", lean_advice, later)
+    check_reply(earlier, your_opening, "lean", lean_advice, later)
   })
 }
 
@@ -465,14 +453,14 @@ test "after a bid of 25, the advice is to challenge or call" with scenarios {
     prompt = "> You ate 5. That leaves challenge 25, exactly 5 to 25, or think.\n"
     advice = "The bid is already 25, and none is higher. Challenge it, or call the total."
     for line in ["25", "20 lean", "lean"] {
-      check_refused(earlier, prompt, line, advice, later, seed: 6847)
+      check_reply(earlier, prompt, line, advice, later, seed: 6847)
     }
 
     for line in ["stew", ""] {
-      check_refused(earlier, prompt, line, `Type "challenge" or "help".`, later, seed: 6847)
+      check_reply(earlier, prompt, line, `Type "challenge" or "help".`, later, seed: 6847)
     }
 
-    check_refused(earlier, prompt, "x", `Name the total, as in "exactly 16".`, later, seed: 6847)
+    check_reply(earlier, prompt, "x", call_advice, later, seed: 6847)
     expect output_of(6847, earlier[..] + later).contains("The call of exactly 25 was right.")
   })
 }
@@ -483,10 +471,10 @@ test "a leaner's advice is just to bid" with scenarios {
     prompt = "> You ate 2 (leaning). Bid 19 or more, challenge 18, exactly 5 to 25, or think.\n"
     leaning = "You're already leaning, and will be until the round ends. Just bid."
     for line in ["lean", "19 lean"] {
-      check_refused(earlier, prompt, line, leaning, ["19"], seed: 10)
+      check_reply(earlier, prompt, line, leaning, ["19"], seed: 10)
     }
 
     too_low = "The bid is already 18. Go higher, or challenge it."
-    check_refused(earlier, prompt, "18 lean", too_low, ["19"], seed: 10)
+    check_reply(earlier, prompt, "18 lean", too_low, ["19"], seed: 10)
   })
 }
