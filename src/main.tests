@@ -55,6 +55,8 @@ fn check_second_round(output: Str, towels: Str, opener: Str) {
   expect second.lines()[2].starts_with("Speaking order: {opener},")
 }
 
+// --- Running the program ---
+
 test "each prompt is shown before the game waits for its answer" with scenarios {
   with_game(() => {
     process = start_command("--seed 1")
@@ -94,6 +96,8 @@ test "a seed has to be a number" with scenarios {
   with_game(() => { expect run_command("--seed soup").exit_code == 2 })
 }
 
+// --- Challenges ---
+
 test "a challenge that names the last bid is the same as a plain one" with scenarios {
   with_game(() => {
     output = output_of(3, ["", each("challenge 15", "c 15", "doubt 15", "  CHALLENGE   15 ")])
@@ -113,49 +117,7 @@ test "a challenge that names a false bid wins the round" with scenarios {
   })
 }
 
-test "a challenge that names another bid is told the last one" with scenarios {
-  with_game(() => {
-    refusal = "You can only challenge the last bid, which is 15.\n\n{first_turn}"
-    expect output_of(3, ["", "challenge 14", "challenge 16", "challenge 15"])
-      == output_of(3, ["", "challenge"]).replace(first_turn, "{first_turn}{refusal}{refusal}")
-  })
-}
-
-test "a challenge that names an impossible total gets the range, whenever it's typed"
-    with scenarios {
-  with_game(() => {
-    line = each("challenge 4", "c 26", "c 99999999999999999999")
-    check_reply([], first_pause, line, range_advice, [""])
-    check_reply([""], first_turn, line, range_advice, ["c"])
-    check_reply(["", "c", ""], your_opening, line, range_advice, ["12"])
-  })
-}
-
-test "a challenge that names a bid too early is answered as a plain one is" with scenarios {
-  with_game(() => {
-    line = each("challenge 15", "challenge")
-    check_reply([], first_pause, line, not_begun, [""])
-
-    // The next round's opening shows that no towel was lost for it.
-    check_reply(["", "c", ""], your_opening, line, no_bid_yet, ["5", "c", ""])
-    expect output_of(3, ["", "c", "", line]).contains("Dry towels: you 3,")
-  })
-}
-
-test "a challenge followed by anything but one number isn't understood" with scenarios {
-  with_game(() => {
-    line = each("challenge genzo", "challenge 15 lean", "c 15 15")
-    check_reply([""], first_turn, line, general_advice, ["c"])
-  })
-}
-
-test "the advice to challenge it can be typed back" with scenarios {
-  with_game(() => {
-    output = output_of(3, ["", "12", each("challenge it", "c it", "doubt it")])
-    expect output.contains("Go higher, or challenge it.")
-    expect output == output_of(3, ["", "12", "challenge"])
-  })
-}
+// --- Calls ---
 
 test "a right call on a bid that stands wins a towel, and nobody gets wet" with scenarios {
   with_game(() => {
@@ -185,25 +147,6 @@ test "a wrong call dunks just the caller, whether or not the bid stands" with sc
   })
 }
 
-test "a call needs one total from 5 to 25" with scenarios {
-  with_game(() => {
-    for line in ["exactly", "x stew", "exactly 16 lean", "x 16 16"] {
-      check_reply([""], first_turn, line, call_advice, ["challenge it"])
-    }
-
-    for line in ["x 4", "x 26"] {
-      check_reply([""], first_turn, line, range_advice, ["challenge it"])
-    }
-  })
-}
-
-test "a call that comes too early is answered as a challenge is" with scenarios {
-  with_game(() => {
-    check_reply([], first_pause, "x 15", not_begun, [""])
-    check_reply(["", "challenge it", ""], your_opening, "x 15", no_bid_yet, ["5", "c", ""])
-  })
-}
-
 test "a rival who is certain calls, and the round counts in recall" with scenarios {
   with_game(() => {
     output = output_of(38, ["", "13", "recall genzo", ""])
@@ -224,6 +167,8 @@ test "a lean can fool a rival into a wrong call" with scenarios {
     check_second_round(output, "you 4, Genzo 3, Kumo 4, Botan 4, Tetsu 4", "Genzo")
   })
 }
+
+// --- Thinking ---
 
 test "think any allows for every lean that isn't suspected" with scenarios {
   with_game(() => {
@@ -296,16 +241,7 @@ test "think doesn't mention the safe way when it has no suggestions" with scenar
   })
 }
 
-test "a limit that can't be read gets advice" with scenarios {
-  with_game(() => {
-    advice = `Give his bowls from 1 to 5, as in "botan=4" or "botan=1-3".`
-    for line in ["think botan=6", "think botan=3-1", "think botan="] {
-      check_reply([""], first_turn, line, advice, ["c"])
-    }
-
-    check_reply([""], first_turn, "think you=5", rivals_advice, ["c"])
-  })
-}
+// --- Recalling a round ---
 
 test "a finished round is recalled by its number, at any prompt" with scenarios {
   with_game(() => {
@@ -383,29 +319,7 @@ test "the round that's being played is recalled without its secrets" with scenar
   })
 }
 
-test "a round that hasn't begun can't be recalled, even if it has been dealt" with scenarios {
-  with_game(() => {
-    advice = "There's been no such round."
-    check_reply([], first_pause, "recall 1", advice, [""])
-    check_reply([""], first_turn, "recall 2", advice, ["c"])
-    for number in ["0", "2", "3", "16", "9223372036854775807", "99999999999999999999"] {
-      check_reply(["", "x 16"], second_pause, "recall {number}", advice, [""])
-    }
-  })
-}
-
-test "recall needs one rival or one round" with scenarios {
-  with_game(() => {
-    advice = `Name a rival or a round, as in "recall kumo" or "recall 2".`
-    for line in ["recall", "recall 1 2", "recall kumo 1"] {
-      check_reply(["", "x 16"], second_pause, line, advice, [""])
-    }
-
-    for line in ["recall -1", "recall +1", "recall stew"] {
-      check_reply(["", "x 16"], second_pause, line, rivals_advice, [""])
-    }
-  })
-}
+// --- Advice, by the prompt ---
 
 test "before a round, the advice is to begin it" with scenarios {
   with_game(() => {
@@ -418,6 +332,19 @@ test "before a round, the advice is to begin it" with scenarios {
     }
 
     check_reply([], first_pause, "26", range_advice, [""])
+  })
+}
+
+test "the opener's advice is to bid" with scenarios {
+  with_game(() => {
+    (earlier, later) = (["", "x 16", ""], ["12 lean"])
+    for line in ["stew", ""] {
+      check_reply(earlier, your_opening, line, `Type a number to bid, or "help".`, later)
+    }
+
+    for line in ["x", "x 16 lean"] { check_reply(earlier, your_opening, line, no_bid_yet, later) }
+
+    check_reply(earlier, your_opening, "lean", lean_advice, later)
   })
 }
 
@@ -434,16 +361,17 @@ test "when every move is open, the advice may name any of them" with scenarios {
   })
 }
 
-test "the opener's advice is to bid" with scenarios {
+test "a leaner's advice is just to bid" with scenarios {
   with_game(() => {
-    (earlier, later) = (["", "x 16", ""], ["12 lean"])
-    for line in ["stew", ""] {
-      check_reply(earlier, your_opening, line, `Type a number to bid, or "help".`, later)
+    earlier = ["", "12 lean"]
+    prompt = "> You ate 2 (leaning). Bid 19 or more, challenge 18, exactly 5 to 25, or think.\n"
+    leaning = "You're already leaning, and will be until the round ends. Just bid."
+    for line in ["lean", "19 lean"] {
+      check_reply(earlier, prompt, line, leaning, ["19"], seed: 10)
     }
 
-    for line in ["x", "x 16 lean"] { check_reply(earlier, your_opening, line, no_bid_yet, later) }
-
-    check_reply(earlier, your_opening, "lean", lean_advice, later)
+    too_low = "The bid is already 18. Go higher, or challenge it."
+    check_reply(earlier, prompt, "18 lean", too_low, ["19"], seed: 10)
   })
 }
 
@@ -465,16 +393,102 @@ test "after a bid of 25, the advice is to challenge or call" with scenarios {
   })
 }
 
-test "a leaner's advice is just to bid" with scenarios {
+// --- Advice, by the command ---
+
+test "a challenge that names another bid is told the last one" with scenarios {
   with_game(() => {
-    earlier = ["", "12 lean"]
-    prompt = "> You ate 2 (leaning). Bid 19 or more, challenge 18, exactly 5 to 25, or think.\n"
-    leaning = "You're already leaning, and will be until the round ends. Just bid."
-    for line in ["lean", "19 lean"] {
-      check_reply(earlier, prompt, line, leaning, ["19"], seed: 10)
+    refusal = "You can only challenge the last bid, which is 15.\n\n{first_turn}"
+    expect output_of(3, ["", "challenge 14", "challenge 16", "challenge 15"])
+      == output_of(3, ["", "challenge"]).replace(first_turn, "{first_turn}{refusal}{refusal}")
+  })
+}
+
+test "a challenge that names an impossible total gets the range, whenever it's typed"
+    with scenarios {
+  with_game(() => {
+    line = each("challenge 4", "c 26", "c 99999999999999999999")
+    check_reply([], first_pause, line, range_advice, [""])
+    check_reply([""], first_turn, line, range_advice, ["c"])
+    check_reply(["", "c", ""], your_opening, line, range_advice, ["12"])
+  })
+}
+
+test "a challenge that names a bid too early is answered as a plain one is" with scenarios {
+  with_game(() => {
+    line = each("challenge 15", "challenge")
+    check_reply([], first_pause, line, not_begun, [""])
+
+    // The next round's opening shows that no towel was lost for it.
+    check_reply(["", "c", ""], your_opening, line, no_bid_yet, ["5", "c", ""])
+    expect output_of(3, ["", "c", "", line]).contains("Dry towels: you 3,")
+  })
+}
+
+test "a challenge followed by anything but one number isn't understood" with scenarios {
+  with_game(() => {
+    line = each("challenge genzo", "challenge 15 lean", "c 15 15")
+    check_reply([""], first_turn, line, general_advice, ["c"])
+  })
+}
+
+test "the advice to challenge it can be typed back" with scenarios {
+  with_game(() => {
+    output = output_of(3, ["", "12", each("challenge it", "c it", "doubt it")])
+    expect output.contains("Go higher, or challenge it.")
+    expect output == output_of(3, ["", "12", "challenge"])
+  })
+}
+
+test "a call needs one total from 5 to 25" with scenarios {
+  with_game(() => {
+    for line in ["exactly", "x stew", "exactly 16 lean", "x 16 16"] {
+      check_reply([""], first_turn, line, call_advice, ["challenge it"])
     }
 
-    too_low = "The bid is already 18. Go higher, or challenge it."
-    check_reply(earlier, prompt, "18 lean", too_low, ["19"], seed: 10)
+    for line in ["x 4", "x 26"] {
+      check_reply([""], first_turn, line, range_advice, ["challenge it"])
+    }
+  })
+}
+
+test "a call that comes too early is answered as a challenge is" with scenarios {
+  with_game(() => {
+    check_reply([], first_pause, "x 15", not_begun, [""])
+    check_reply(["", "challenge it", ""], your_opening, "x 15", no_bid_yet, ["5", "c", ""])
+  })
+}
+
+test "a limit that can't be read gets advice" with scenarios {
+  with_game(() => {
+    advice = `Give his bowls from 1 to 5, as in "botan=4" or "botan=1-3".`
+    for line in ["think botan=6", "think botan=3-1", "think botan="] {
+      check_reply([""], first_turn, line, advice, ["c"])
+    }
+
+    check_reply([""], first_turn, "think you=5", rivals_advice, ["c"])
+  })
+}
+
+test "a round that hasn't begun can't be recalled, even if it has been dealt" with scenarios {
+  with_game(() => {
+    advice = "There's been no such round."
+    check_reply([], first_pause, "recall 1", advice, [""])
+    check_reply([""], first_turn, "recall 2", advice, ["c"])
+    for number in ["0", "2", "3", "16", "9223372036854775807", "99999999999999999999"] {
+      check_reply(["", "x 16"], second_pause, "recall {number}", advice, [""])
+    }
+  })
+}
+
+test "recall needs one rival or one round" with scenarios {
+  with_game(() => {
+    advice = `Name a rival or a round, as in "recall kumo" or "recall 2".`
+    for line in ["recall", "recall 1 2", "recall kumo 1"] {
+      check_reply(["", "x 16"], second_pause, line, advice, [""])
+    }
+
+    for line in ["recall -1", "recall +1", "recall stew"] {
+      check_reply(["", "x 16"], second_pause, line, rivals_advice, [""])
+    }
   })
 }
