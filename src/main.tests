@@ -7,6 +7,10 @@ const first_turn: Str = "> You ate 5. Bid 16 or more, challenge 15, exactly 5 to
 const second_pause: Str = "> Press Enter for round 2.\n"
 const your_opening: Str = "> You ate 4. Open with a bid from 5 to 25.\n"
 
+// This one follows Enter and `12 lean` with seed 10.
+const leaning_turn: Str =
+  "> You ate 2 (leaning). Bid 19 or more, challenge 18, exactly 5 to 25, or think.\n"
+
 // This is the advice that several tests expect.
 const not_begun: Str = "The round hasn't begun yet."
 const no_bid_yet: Str = "Nobody has bid yet. It's your honor to open."
@@ -14,6 +18,7 @@ const general_advice: Str = `Type a number to bid, "challenge", or "help".`
 const range_advice: Str = "Everyone ate from 1 to 5 bowls, so a bid is from 5 to 25."
 const lean_advice: Str = `A lean goes with a bid: type the number and then "lean".`
 const call_advice: Str = `Name the total, as in "exactly 16".`
+const bowls_advice: Str = `Give his bowls from 1 to 5, as in "botan=4" or "botan=1-3".`
 const rivals_advice: Str = "Your rivals are Genzo, Kumo, Botan and Tetsu."
 
 fn with_game(scene: fn()) { scenarios.run(main, autostart: false, scene) }
@@ -89,6 +94,37 @@ test "all that's printed is what the session says, and then the seed" with scena
     outcome = run_command("--seed 7", input: input)
     expect outcome.stdout == "{lines.join("\n")}\n(To replay this game, use --seed 7.)\n"
     expect outcome.exit_code == 0 and outcome.stderr == ""
+  })
+}
+
+test "each way to quit says goodbye, gives the seed and reads no more" with scenarios {
+  with_game(() => {
+    goodbye = "You bow. Four wrestlers bow back, and the seal sleeps on."
+    output = output_of(-5, [each("quit", "q", "exit"), "help"])
+    expect output.cut_text(first_pause).1 == "\n{goodbye}\n(To replay this game, use --seed -5.)\n"
+  })
+}
+
+test "h and ? print what help does" with scenarios {
+  with_game(() => {
+    expect last_reply(-5, ["help"]).starts_with("Everyone ate from 1 to 5 bowls, and you know")
+    expect output_of(-5, [each("h", "?")]) == output_of(-5, ["help"])
+  })
+}
+
+test "a line may end in a carriage return too, and the last needs no ending" with scenarios {
+  with_game(() => {
+    outcome = run_command("--seed 10", input: "\r\n12 lean\r\nthink\r\nc")
+    expect outcome.stdout == output_of(10, ["", "12 lean", "think", "c"])
+    expect outcome.exit_code == 0 and outcome.stderr == ""
+  })
+}
+
+test "a line of any kind of spaces is the same as Enter" with scenarios {
+  with_game(() => {
+    spaces = each("   ", "\t", "\u{a0}", " \u{3000}\u{200b}")
+    expect output_of(3, [spaces]) == output_of(3, [""])
+    check_reply([spaces], first_turn, spaces, general_advice, ["c"])
   })
 }
 
@@ -169,6 +205,33 @@ test "a lean can fool a rival into a wrong call" with scenarios {
 }
 
 // --- Thinking ---
+
+test "before any bid, think counts every lunch with my own bowls" with scenarios {
+  with_game(() => {
+    due = """
+
+      Suppose that no rival is leaning.
+        Bowls: you 4, Tetsu 1-5, Kumo 1-5, Botan 1-5, Genzo 1-5
+        Total:   8   9  10  11  12  13  14  15  16  17  18  19  20  21  22  23  24
+        Ways:    1   4  10  20  35  52  68  80  85  80  68  52  35  20  10   4   1
+      """
+    check_reply(["", "x 16", ""], your_opening, "think", due, ["25"])
+  })
+}
+
+test "a rival who is suspected twice has leaned since his earlier bid" with scenarios {
+  with_game(() => {
+    due = """
+
+      Suppose that Tetsu has leaned since bidding 11 and Genzo has leaned since
+      bidding 16.
+        Bowls: Tetsu 3, you 2, Botan 5, Genzo 1, Kumo 4
+        Total:  15
+        Ways:    1
+      """
+    check_reply(["", "12 lean"], leaning_turn, "think 18 tetsu 16", due, ["c"], seed: 10)
+  })
+}
 
 test "think any allows for every lean that isn't suspected" with scenarios {
   with_game(() => {
@@ -335,6 +398,20 @@ test "before a round, the advice is to begin it" with scenarios {
   })
 }
 
+test "before a round, recall is answered, and a faulty think is told of its fault" with scenarios {
+  with_game(() => {
+    (line, reply) = each(
+      ("r tetsu", "Tetsu hasn't bid in a finished round yet."),
+      ("think botan=6", bowls_advice),
+      ("think seal", rivals_advice),
+      ("think", not_begun),
+      ("think botan=4", not_begun),
+    )
+
+    check_reply([], first_pause, line, reply, [""])
+  })
+}
+
 test "the opener's advice is to bid" with scenarios {
   with_game(() => {
     (earlier, later) = (["", "x 16", ""], ["12 lean"])
@@ -364,14 +441,13 @@ test "when every move is open, the advice may name any of them" with scenarios {
 test "a leaner's advice is just to bid" with scenarios {
   with_game(() => {
     earlier = ["", "12 lean"]
-    prompt = "> You ate 2 (leaning). Bid 19 or more, challenge 18, exactly 5 to 25, or think.\n"
     leaning = "You're already leaning, and will be until the round ends. Just bid."
     for line in ["lean", "19 lean"] {
-      check_reply(earlier, prompt, line, leaning, ["19"], seed: 10)
+      check_reply(earlier, leaning_turn, line, leaning, ["19"], seed: 10)
     }
 
     too_low = "The bid is already 18. Go higher, or challenge it."
-    check_reply(earlier, prompt, "18 lean", too_low, ["19"], seed: 10)
+    check_reply(earlier, leaning_turn, "18 lean", too_low, ["19"], seed: 10)
   })
 }
 
@@ -458,11 +534,25 @@ test "a call that comes too early is answered as a challenge is" with scenarios 
   })
 }
 
+test "the word call makes no call" with scenarios {
+  with_game(() => check_reply(["   "], first_turn, "call 16", general_advice, ["c"]))
+}
+
+test "a suspicion of anything but a rival's bid gets advice" with scenarios {
+  with_game(() => {
+    has_not_bid = "Kumo hasn't bid, so he can't be leaning."
+    check_reply(["", "x 16", ""], your_opening, "think kumo", has_not_bid, ["25"])
+
+    // That bid was the player's own.
+    no_such_bid = "No rival has bid 12 this round."
+    check_reply(["", "12 lean"], leaning_turn, "think 12", no_such_bid, ["c"], seed: 10)
+  })
+}
+
 test "a limit that can't be read gets advice" with scenarios {
   with_game(() => {
-    advice = `Give his bowls from 1 to 5, as in "botan=4" or "botan=1-3".`
     for line in ["think botan=6", "think botan=3-1", "think botan="] {
-      check_reply([""], first_turn, line, advice, ["c"])
+      check_reply([""], first_turn, line, bowls_advice, ["c"])
     }
 
     check_reply([""], first_turn, "think you=5", rivals_advice, ["c"])
