@@ -15,8 +15,11 @@ pub type Towels = Int where 0 <= it
 // Who has each seat.
 pub type Order = [Wrestler; ring_size]
 
-// How a bid was made. The player's belief is unknown.
+// How a bid was made.
 pub data Manner { gesture: Gesture?, believed: Bool? }
+
+// The player always bids like this: he shows no gesture, and nobody knows what he believes.
+pub const blank_manner = Manner { gesture: none, believed: none }
 
 // A finished round, with a manner for each bid.
 pub data Record { order: Order, secrets: Reveal, manners: List<Manner> }
@@ -209,11 +212,13 @@ pub fn Game.bid(edit self, amount: Total, starts_lean: Bool) -> Spoken {
   spec seen = (old @round).view((old @round).bids.size % 5)
   claim succeeds
     == (seen.bids.all(bid => bid.amount < amount) and not (starts_lean and seen.lean is not none))
+
+  // The manner is spelled out, so that this checks `blank_manner` too.
   claim if succeeds {
     @is_after_bid(old self, amount, starts_lean, Manner { gesture: none, believed: none }, result)
   }
 
-  @speak(amount, starts_lean, Manner { gesture: none, believed: none })
+  @speak(amount, starts_lean, blank_manner)
 }
 
 fn Game.speak(edit self, amount: Total, starts_lean: Bool, manner: Manner) -> Spoken {

@@ -1,6 +1,75 @@
 import ./reckoning { Odds }
 import ./stable { Rival }
 
+// --- Fixtures, which other test files use too. They're here to reach a Game's private fields. ---
+
+// Returns a game in which it's the player's turn after these bids. If `leans`, he began to lean
+// with the fifth from last, which was his.
+pub fn after_bids(amounts: [Total], leans: Bool = false) -> Game {
+  require not leans or amounts.size >= 5
+
+  var game = Game(0)
+  game.order.swap(amounts.size % 5, game.your_view().seat)
+  for turn, amount in amounts {
+    starts_lean = leans and turn == amounts.size - 5
+    _ = game.speak(amount, starts_lean, blank_manner)
+  }
+
+  game
+}
+
+// Has Genzo open the round with this bid, on a lunch of 15 bowls, with the player to speak next.
+pub fn opened_by_genzo(take game: Game, amount: Total) -> Game {
+  game.order = everyone
+  game.order.swap(0, 1)
+  game.round = Round([3; 5])
+  _ = game.speak(amount, false, blank_manner)
+  game
+}
+
+// Returns a game in which these wrestlers have lost a round each, by bidding far too much. Before
+// that, each of the callers has won a towel in a round that dunked nobody.
+pub fn after_losses(losers: [Wrestler], callers: [Wrestler] = []) -> Game {
+  var game = Game(0)
+  for caller in callers {
+    game = opened_by_genzo(game, 10)
+    game.order.swap(1, game.order.find(caller) else panic("everyone has a seat"))
+    _ = game.settle(:call(15))
+  }
+
+  for loser in losers {
+    game.round = Round([3; 5])
+    seat = game.order.find(loser) else panic("everyone has a seat")
+    for turn in 0..=seat { _ = game.speak(20 + turn, false, blank_manner) }
+
+    _ = game.settle(:challenge)
+  }
+
+  game
+}
+
+// Returns the game with other secrets that look the same from this seat. `pick` chooses which.
+pub fn lookalike(game: Game, seat: Seat, pick: u32) -> Game {
+  seen = game.round.view(seat)
+  var rng = random.new(pick)
+  leans = rng.choice(reckoning.leans_that_fit(seen)) else panic("the real leans fit")
+  lunch = rng.choice(reckoning.lunches_that_fit(seen, leans)) else panic("these leans fit")
+
+  var other = copy game
+  other.round = Round(lunch)
+  for turn, bid in seen.bids { other.round.bid(bid.amount, leans[turn % 5] == turn) }
+  for edit manner in other.manners { manner.believed = manner.believed.map(_ => rng.chance(0.5)) }
+  other.deals = rng
+  expect other.round.view(seat) == seen
+  other
+}
+
+pub fn real_total(game: Game) -> Int {
+  List.filled_by(5, seat => game.round.view(seat).bowls).sum()
+}
+
+// --- Simulated players ---
+
 // Ways to play the player's part.
 type Style =
   | always_challenge
@@ -80,6 +149,8 @@ fn finished(seed: Int, style: Style) -> Game {
   game
 }
 
+// --- Towels and the end ---
+
 test "a game ends when someone runs out or after round 15, and the towels add up" (
   seed: u8,
   style: Style,
@@ -129,6 +200,8 @@ test "towels have no upper limit, and a game in which nobody gets wet still ends
   expect game.is_over() and game.towels == [19, 4, 4, 4, 4]
 }
 
+// --- No peeking ---
+
 fn expect_same_closing(first: Event, second: Event) {
   expect first is :closed(one)
     and second is :closed(other)
@@ -155,6 +228,35 @@ test "a rival's move is the same for any secrets that look the same to him" (
     (first, second) => expect_same_closing(first, second)
   }
 }
+
+test "at any point in a game, other secrets change neither a rival's move nor his later whims" (
+  seed: Int,
+  style: Style,
+  pick: u32,
+) {
+  set_time_limit(120s)
+  var game = Game(seed)
+  while not game.is_over() {
+    if game.speaker() == :you {
+      game.play_you(style)
+      continue
+    }
+
+    seat = game.round.speaker()
+    var other = lookalike(game, seat, pick)
+    match (game.play_rival(), other.play_rival()) {
+      (:spoke(first), :spoke(second)) => {
+        expect first.bid.amount == second.bid.amount and game.manners.last() == other.manners.last()
+        expect game.round.view(seat).lean == other.round.view(seat).lean
+      }
+      (first, second) => expect_same_closing(first, second)
+    }
+
+    expect game.whims.next() == other.whims.next()
+  }
+}
+
+// --- Remembering leans ---
 
 test "the rivals remember who leans" {
   game = finished(1, :always_raise)
@@ -184,6 +286,8 @@ test "a lean rate counts each bid up to and including the one that began the lea
     == [1.0 / 5.0, 1.0 / 5.0, 1.0 / 7.0, 3.0 / 5.0, 3.0 / 7.0]
 }
 
+// --- The deal ---
+
 // The odds take every lunch to be equally likely, so a biased deal would cost the rivals their
 // skill.
 test "every two seats get every two helpings equally often, in the first round and the next" {
@@ -193,7 +297,7 @@ test "every two seats get every two helpings equally often, in the first round a
     var game = Game(seed)
     if not is_first {
       game.round.bid(5, false)
-      game.manners.push(Manner { gesture: none, believed: none })
+      game.manners.push(blank_manner)
       _ = game.settle(:challenge)
     }
 
@@ -233,6 +337,8 @@ test "any rival may open the game, and the other seats come in any order" {
   expect orders.size == 4 * 24
 }
 
+// --- The rivals' skill ---
+
 // Returns the player's share of the dunkings in a hundred games. An even share is 0.2.
 fn share_of_losses(style: Style) -> F64 {
   var dunkings = 0, losses = 0
@@ -262,106 +368,4 @@ test "good reading pays: with calls, it ends with about as many towels as a riva
   scores = List.filled_by(100, seed => finished(seed, :read_and_call).towels)
   share = F64(scores.sum(towels => towels[0])) / F64(scores.sum(towels => towels.sum()))
   expect 0.18 < share < 0.23
-}
-
-// Returns a game in which these wrestlers have lost a round each, by bidding far too much. Before
-// that, each of the callers has won a towel in a round that dunked nobody.
-pub fn after_losses(losers: [Wrestler], callers: [Wrestler] = []) -> Game {
-  var game = Game(0)
-  for caller in callers {
-    game = opened_by_genzo(game, 10)
-    game.order.swap(1, game.order.find(caller) else panic("everyone has a seat"))
-    _ = game.settle(:call(15))
-  }
-
-  for loser in losers {
-    game.round = Round([3; 5])
-    seat = game.order.find(loser) else panic("everyone has a seat")
-    for turn in 0..=seat {
-      _ = game.speak(20 + turn, false, Manner { gesture: none, believed: none })
-    }
-
-    _ = game.settle(:challenge)
-  }
-
-  game
-}
-
-// Returns the game with other secrets that look the same from this seat. `pick` chooses which.
-pub fn lookalike(game: Game, seat: Seat, pick: u32) -> Game {
-  seen = game.round.view(seat)
-  var rng = random.new(pick)
-  leans = rng.choice(reckoning.leans_that_fit(seen)) else panic("the real leans fit")
-  lunch = rng.choice(reckoning.lunches_that_fit(seen, leans)) else panic("these leans fit")
-
-  var other = copy game
-  other.round = Round(lunch)
-  for turn, bid in seen.bids { other.round.bid(bid.amount, leans[turn % 5] == turn) }
-  for edit manner in other.manners { manner.believed = manner.believed.map(_ => rng.chance(0.5)) }
-  other.deals = rng
-  expect other.round.view(seat) == seen
-  other
-}
-
-test "at any point in a game, other secrets change neither a rival's move nor his later whims" (
-  seed: Int,
-  style: Style,
-  pick: u32,
-) {
-  set_time_limit(120s)
-  var game = Game(seed)
-  while not game.is_over() {
-    if game.speaker() == :you {
-      game.play_you(style)
-      continue
-    }
-
-    seat = game.round.speaker()
-    var other = lookalike(game, seat, pick)
-    match (game.play_rival(), other.play_rival()) {
-      (:spoke(first), :spoke(second)) => {
-        expect first.bid.amount == second.bid.amount and game.manners.last() == other.manners.last()
-        expect game.round.view(seat).lean == other.round.view(seat).lean
-      }
-      (first, second) => expect_same_closing(first, second)
-    }
-
-    expect game.whims.next() == other.whims.next()
-  }
-}
-
-// Returns a game in which it's the player's turn, just after a rival has opened with this bid.
-pub fn after_opening(amount: Total) -> Game {
-  var game = Game(0)
-  game.order.swap(1, game.your_view().seat)
-  _ = game.speak(amount, false, Manner { gesture: none, believed: none })
-  game
-}
-
-// Returns a game in which it's the player's turn after these bids. If `leans`, he began to lean
-// with the fifth from last, which was his.
-pub fn after_bids(amounts: [Total], leans: Bool) -> Game {
-  require not leans or amounts.size >= 5
-
-  var game = Game(0)
-  game.order.swap(amounts.size % 5, game.your_view().seat)
-  for turn, amount in amounts {
-    starts_lean = leans and turn == amounts.size - 5
-    _ = game.speak(amount, starts_lean, Manner { gesture: none, believed: none })
-  }
-
-  game
-}
-
-// Has Genzo open the round with this bid, on a lunch of 15 bowls, with the player to speak next.
-pub fn opened_by_genzo(take game: Game, amount: Total) -> Game {
-  game.order = everyone
-  game.order.swap(0, 1)
-  game.round = Round([3; 5])
-  _ = game.speak(amount, false, Manner { gesture: none, believed: none })
-  game
-}
-
-pub fn real_total(game: Game) -> Int {
-  List.filled_by(5, seat => game.round.view(seat).bowls).sum()
 }

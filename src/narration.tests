@@ -1,4 +1,4 @@
-import ./game { Manner }
+import ./game { Manner, blank_manner }
 import ./round { Round }
 
 test "a tip says which way and how far, and draws it" {
@@ -20,7 +20,7 @@ test "a challenge shows every bowl, place and lean" {
   play.bid(13, true)
   play.bid(16, false)
   manners: List<Manner> = [
-    Manner { gesture: none, believed: none },
+    blank_manner,
     Manner { gesture: none, believed: true },
     Manner { gesture: none, believed: false },
   ]
@@ -51,7 +51,7 @@ test "a challenge shows every bowl, place and lean" {
 fn called(bid: view.Total, total: view.Total) -> Lines {
   var play = Round([1, 5, 4, 3, 2])
   play.bid(bid, false)
-  manners: List<Manner> = [Manner { gesture: none, believed: none }]
+  manners: List<Manner> = [blank_manner]
   closing(Record { order: everyone, secrets: play.close(:call(total)), manners }, 6)
 }
 

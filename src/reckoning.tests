@@ -1,16 +1,6 @@
-import ./round { Round }
+import ./round { Round, played }
 
 const even_rates: LeanRates = [0.5; 5]
-
-// Bids upward from 5, and leans on the turns that ask for it, where the speaker still may.
-fn played(lunch: Lunch, wants_to_lean: [Bool]) -> Round {
-  var play = Round(lunch)
-  for turn, wants in wants_to_lean.first_items(21) {
-    play.bid(5 + turn, wants and play.view(play.speaker()).lean is none)
-  }
-
-  play
-}
 
 test "before any tip, every lunch with my own bowls fits" {
   fitting = lunches_that_fit(played([1, 5, 4, 3, 2], []).view(2), [none; 5])

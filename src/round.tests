@@ -1,8 +1,23 @@
-fn round_after(bids: [(Total, Bool)]) -> Round {
+// --- Fixtures, which other test files use too ---
+
+// Returns a round with a lunch of 15 bowls after these bids, each of which may start a lean.
+pub fn round_after(bids: [(Total, Bool)]) -> Round {
   var round = Round([1, 5, 4, 3, 2])
   for (amount, starts_lean) in bids { round.bid(amount, starts_lean) }
   round
 }
+
+// Bids upward from 5, and leans on the turns that ask for it, where the speaker still may.
+pub fn played(lunch: [Bowls; 5], wants_to_lean: [Bool]) -> Round {
+  var round = Round(lunch)
+  for turn, wants in wants_to_lean.first_items(21) {
+    round.bid(5 + turn, wants and round.view(round.speaker()).lean is none)
+  }
+
+  round
+}
+
+// --- Tests ---
 
 test "a lean fakes one bowl from its bid on, and not on the keel" {
   plain = round_after([(8, false), (9, false), (10, false), (11, false), (12, false)])

@@ -81,7 +81,7 @@ test "the prompt offers just the moves that are left" {
 
 test "a challenge of any bid but the last is refused, and changes nothing" {
   last = each(5..=25)
-  start = Session { play: game.after_opening(last), stage: :your_turn }
+  start = Session { play: game.after_bids([last]), stage: :your_turn }
   var sitting = copy start
   for named in 5..=25 {
     if named == last { continue }
@@ -191,7 +191,7 @@ fn check_offered_moves(sitting: Session) {
 }
 
 test "each move that the prompt offers is accepted, whatever the last bid is" {
-  check_offered_moves(Session { play: game.after_opening(each(5..=25)), stage: :your_turn })
+  check_offered_moves(Session { play: game.after_bids([each(5..=25)]), stage: :your_turn })
 }
 
 test "each move that the prompt offers is accepted, all through a game" (
@@ -289,11 +289,11 @@ const short_lines: List<Text> =
 
 test "advice urges only moves that are accepted, before anyone has bid" {
   stage = each(Stage.before_round, Stage.your_turn)
-  check_advice(Session { play: game.after_bids([], false), stage }, short_lines, 0)
+  check_advice(Session { play: game.after_bids([]), stage }, short_lines, 0)
 }
 
 test "advice urges only moves that are accepted, whatever the last bid is" {
-  play = game.after_opening(each(5..=25))
+  play = game.after_bids([each(5..=25)])
   check_advice(Session { play, stage: :your_turn }, short_lines, 0)
 }
 

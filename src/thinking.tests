@@ -1,15 +1,9 @@
 import ./commands
+import ./round { played, round_after }
 import ./stable { everyone }
 
-// The player opens, having eaten 1 of the 15 bowls.
-fn seen_after(bids: [(Total, Bool)]) -> View {
-  var play = Round([1, 5, 4, 3, 2])
-  for (amount, starts_lean) in bids { play.bid(amount, starts_lean) }
-  play.view(0)
-}
-
 test "one tip narrows the lunches" {
-  expect think(everyone, seen_after([(8, false)]), Guess {})[1..] == [
+  expect think(everyone, round_after([(8, false)]).view(0), Guess {})[1..] == [
     "Suppose that no rival is leaning.",
     "  Bowls: you 1, Genzo 3-5, Kumo 3-5, Botan 1-5, Tetsu 1-3",
     "  Total:  11  12  13  14  15  16  17  18  19",
@@ -18,7 +12,7 @@ test "one tip narrows the lunches" {
 }
 
 test "the right suspicion finds the truth, and the player's own lean is allowed for" {
-  seen = seen_after([(8, true), (9, true), (10, false), (11, false), (12, false)])
+  seen = round_after([(8, true), (9, true), (10, false), (11, false), (12, false)]).view(0)
   expect think(everyone, seen, Guess { suspicions: [each(:rival(:genzo), :bid(9))] })[1..] == [
     "Suppose that Genzo has leaned since bidding 9.",
     "  Bowls: you 1, Genzo 5, Kumo 4, Botan 3, Tetsu 2",
@@ -31,16 +25,16 @@ test "the right suspicion finds the truth, and the player's own lean is allowed 
 const safe_way = `To allow for every lean that could fit, type "think any".`
 
 test "a wrong suspicion is answered with the simplest ones that fit" {
-  faked = seen_after([(8, true), (9, true), (10, false), (11, false), (12, false)])
+  faked = round_after([(8, true), (9, true), (10, false), (11, false), (12, false)]).view(0)
   expect think(everyone, faked, Guess {})[3..] == ["  think 9  (Genzo leaning)", safe_way]
 
-  honest = seen_after([(8, false), (9, false), (10, false), (11, false), (12, false)])
+  honest = round_after([(8, false), (9, false), (10, false), (11, false), (12, false)]).view(0)
   expect think(everyone, honest, Guess { suspicions: [:bid(9)] })[3..]
     == ["  think  (no rival leaning)", safe_way]
 }
 
 test "only a rival's bid can be suspected" {
-  seen = seen_after([(8, false), (9, false)])
+  seen = round_after([(8, false), (9, false)]).view(0)
   expect think(everyone, seen, Guess { suspicions: [:rival(:kumo)] }) fails :has_not_bid(:kumo)
   expect think(everyone, seen, Guess { suspicions: [:bid(each(8, 10))] }) fails :no_such_bid(_)
 }
@@ -51,7 +45,8 @@ fn answer(seen: View, line: Str) -> Lines {
 }
 
 test "with any, a suspect's lean is still held to its bid" {
-  honest = seen_after([(8, false), (9, false), (10, false), (11, false), (12, false), (13, false)])
+  honest = round_after([(8, false), (9, false), (10, false), (11, false), (12, false), (13, false)])
+    .view(0)
   expect answer(honest, each("think any 9", "think genzo any")) == [
     "Suppose that Genzo has leaned since bidding 9, and that each other rival may",
     "have leaned from any one of his bids, or not at all.",
@@ -60,15 +55,6 @@ test "with any, a suspect's lean is still held to its bid" {
 }
 
 type BidCount = Int where 0 <= it <= 21
-
-fn played(lunch: Lunch, wants_to_lean: [Bool]) -> Round {
-  var play = Round(lunch)
-  for turn, wants in wants_to_lean {
-    play.bid(5 + turn, wants and play.view(play.speaker()).lean is none)
-  }
-
-  play
-}
 
 test "plain think any includes the real total and everyone's real bowls" (
   lunch: Lunch,
