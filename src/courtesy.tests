@@ -4,7 +4,7 @@
 // one who has just been beaten.
 import ./game
 import ./narration
-import ./session { Session }
+import ./playing
 import ./stable { Rival, everyone }
 import ./voices
 
@@ -90,19 +90,11 @@ test "all that's said in a game has been proofread, and every loser bows" (
   leans: Bool,
   calls: Bool,
 ) {
-  var sitting = Session(seed), lines = List<Text>()
-  while not sitting.has_ended() {
-    // Lines that are out of turn are refused, so this plays any game to its end.
-    for line in [
-      "",
-      "{10 + bid % 16}{if leans { " lean" } else { "" }}",
-      if calls { "x 15" } else { "c" },
-    ] {
-      if not sitting.has_ended() { lines += sitting.answer(line) }
-    }
-  }
+  bid_line = "{10 + bid % 16}{if leans { " lean" } else { "" }}"
 
-  prose = lines.join(" ")
+  // Lines that are out of turn are refused, so these play any game to its end.
+  exchanges = playing.whole_game(seed, _ => ["", bid_line, if calls { "x 15" } else { "c" }])
+  prose = playing.all_answers(exchanges).join(" ")
   expect unproofread(prose) == []
   expect prose.count("He bows from the water.") + prose.count("You bow from the water")
     == prose.count("--- Round") - prose.count("Nobody gets wet.")

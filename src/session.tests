@@ -1,3 +1,4 @@
+import ./playing { all_answers, answer_of, type_lines, whole_game }
 import ./stable
 
 // Returns a session in which it's the player's turn in a round that has a bid.
@@ -16,9 +17,7 @@ fn rest_of_game(take sitting: Session) -> Lines {
 
   // Each pass finishes at least one round.
   for _ in 0..15 {
-    for line in ["", "c", "25"] {
-      if not sitting.has_ended() { lines += sitting.answer(line) }
-    }
+    lines += all_answers(type_lines(edit sitting, ["", "c", "25"]))
   }
 
   expect sitting.has_ended() and sitting.play.is_over()
@@ -146,15 +145,18 @@ table Typed | line: Str {
   help      | "help"
 }
 
+// Plays a game in which one of these lines is tried as each round begins.
+fn game_trying(seed: Int, typed: [Typed]) -> List<playing.Exchange> {
+  // The last two lines finish the round, whatever was tried.
+  whole_game(seed, sitting => ["", typed[sitting.play.past.size % typed.size].line, "c", "25"])
+}
+
 test "whatever is typed, the game can be finished, and its lines fit a terminal" (
   seed: Int,
   typed: List<Typed>,
 ) {
   var sitting = Session(seed), lines = sitting.greeting()
-  for each_line in typed {
-    if not sitting.has_ended() { lines += sitting.answer(each_line.line) }
-  }
-
+  lines += all_answers(type_lines(edit sitting, typed.map(drawn => "{drawn.line}")))
   lines += rest_of_game(sitting)
   for line in lines.join("\n").lines() { expect line.size <= 80 }
 }
@@ -199,13 +201,8 @@ test "each move that the prompt offers is accepted, all through a game" (
   typed: [Typed; 8],
 ) {
   set_time_limit(120s)
-  var sitting = Session(seed)
-  while not sitting.has_ended() {
-    // The last two lines finish the round, whatever was drawn.
-    for line in ["", typed[sitting.play.past.size % typed.size].line, "c", "25"] {
-      if sitting.stage == :your_turn { check_offered_moves(sitting) }
-      if not sitting.has_ended() { _ = sitting.answer(line) }
-    }
+  for exchange in game_trying(seed, typed) {
+    if exchange.before.stage == :your_turn { check_offered_moves(exchange.before) }
   }
 }
 
@@ -311,14 +308,7 @@ test "advice urges only moves that are accepted, all through a game" (
   set_time_limit(120s)
   lines =
     vocabulary + drawn.map(words => words.map(word => vocabulary[word % vocabulary.size]).join(" "))
-  var sitting = Session(seed)
-  while not sitting.has_ended() {
-    for line in ["", typed[sitting.play.past.size % typed.size].line, "c", "25"] {
-      if sitting.has_ended() { break }
-      check_advice(sitting, lines, pick)
-      _ = sitting.answer(line)
-    }
-  }
+  for exchange in game_trying(seed, typed) { check_advice(exchange.before, lines, pick) }
 }
 
 // Plays on as the session should, and returns the narration of just those events.
@@ -344,45 +334,66 @@ type Step = Int where 0 <= it <= 3
 // A step of 0 closes the round.
 data Choice { step: Step, leans: Bool, closing: round.Closing }
 
+// Makes a move in the twin game. Returns the line that makes it in a session, and its narration.
+fn narrate_choice(edit twin: Game, stage: Stage, choice: Choice) -> (Text, Lines) {
+  if stage == :before_round {
+    return ("", narration.round_opening(twin) + narrate_rivals(edit twin))
+  }
+
+  seen = twin.your_view()
+  amount = (seen.bids.last()?.amount else 9) + choice.step
+  if not seen.bids.is_empty() and (choice.step == 0 or amount > 25) {
+    (line, record): (Text, Record) = match choice.closing {
+      :challenge => ("c", twin.challenge(none))
+      :call(total) => ("x {total}", twin.call(total))
+    }
+
+    return (line, narrate_closing(twin, record))
+  }
+
+  leans = choice.leans and seen.lean is none
+  spoken = twin.bid(amount, leans)
+  note: Lines = if leans { ["", "You ease your weight outward."] } else { [] }
+  told = note + narration.bid(twin, spoken)
+  ("{amount}{if leans { " lean" } else { "" }}", told + narrate_rivals(edit twin))
+}
+
 // The narration and the prompt are proved to keep the secrets. This checks that the session adds
 // nothing to them, and leaves nothing out.
 test "a move is played as typed, and answered with just its narration and the prompt" (
   seed: Int,
   choices: [Choice; 8],
 ) {
-  var sitting = Session(seed), twin = Game(seed), moves = 0
-  while not sitting.has_ended() {
-    seen = twin.your_view()
-    choice = choices[moves % choices.size]
-    amount = (seen.bids.last()?.amount else 9) + choice.step
-    (line, due): (Text, Lines) = if sitting.stage == :before_round {
-      ("", narration.round_opening(twin) + narrate_rivals(edit twin))
-    } else if not seen.bids.is_empty() and (choice.step == 0 or amount > 25) {
-      (typed, record): (Text, Record) = match choice.closing {
-        :challenge => ("c", twin.challenge(none))
-        :call(total) => ("x {total}", twin.call(total))
-      }
+  var twin = Game(seed), due = List<(Lines, Game)>()
+  exchanges = whole_game(seed, sitting => {
+    (line, told) = narrate_choice(edit twin, sitting.stage, choices[due.size % choices.size])
+    due.push((told, twin))
+    [line]
+  })
 
-      (typed, narrate_closing(twin, record))
-    } else {
-      leans = choice.leans and seen.lean is none
-      spoken = twin.bid(amount, leans)
-      note: Lines = if leans { ["", "You ease your weight outward."] } else { [] }
-      told = note + narration.bid(twin, spoken)
-      ("{amount}{if leans { " lean" } else { "" }}", told + narrate_rivals(edit twin))
-    }
+  for at, exchange in exchanges {
+    (told, play) = due[at]
+    expect exchange.answer == told + exchange.after.prompt()
+    expect exchange.after.play.past == play.past and exchange.after.has_ended() == play.is_over()
+  }
+}
 
-    answer = sitting.answer(line)
-    expect answer == due + sitting.prompt()
-    expect sitting.play.past == twin.past and sitting.has_ended() == twin.is_over()
-    moves += 1
+// Leans with the lowest bid, and challenges on his next turn.
+fn leaning_line(sitting: Session) -> Text {
+  seen = sitting.play.your_view()
+  match (sitting.stage, seen.lowest_bid()) {
+    (:your_turn, some(lowest)) if seen.lean is none => "{lowest} lean"
+    (:your_turn, _) => "challenge"
+    else => ""
   }
 }
 
 test "a line that makes no move gets the same answer whatever is hidden" (seed: Int, pick: u32) {
   set_time_limit(120s)
-  var sitting = Session(seed)
-  while not sitting.has_ended() and sitting.play.past.size < 6 {
+  for exchange in whole_game(seed, sitting => [leaning_line(sitting)]) {
+    sitting = exchange.before
+    if sitting.play.past.size == 6 { break }
+
     seen = sitting.play.your_view()
     other = Session { ..sitting, play: game.lookalike(sitting.play, seen.seat, pick) }
     var lines: List<Text> = [
@@ -414,16 +425,8 @@ test "a line that makes no move gets the same answer whatever is hidden" (seed: 
 
     if seen.lean is not none { lines.push("25 lean") }
     for line in lines { expect answer_of(sitting, line) == answer_of(other, line) }
-
-    _ = sitting.answer(match (sitting.stage, seen.lowest_bid()) {
-      (:your_turn, some(lowest)) if seen.lean is none => "{lowest} lean"
-      (:your_turn, _) => "challenge"
-      else => ""
-    })
   }
 }
-
-fn answer_of(take sitting: Session, line: Str) -> Lines { sitting.answer(line) }
 
 // The rest of this file checks the printed game against itself, as a suspicious player would. It
 // calls none of the game's code but the session, and reads the records only to see that the text
@@ -627,31 +630,31 @@ fn audit_outcome(prose: Str, call: Int?, outcome: Outcome) {
   expect prose.contains("You bow from the water") == (outcome.loser == "you")
 }
 
-// Challenges, calls the real total or calls 15, by turns.
-fn closing_line(play: Game) -> Text {
-  match play.past.size % 3 {
+// Makes the lowest bid while that's under 17, with a lean on the first if `leans`. After that it
+// challenges, calls the real total or calls 15, by turns, so that rounds end in every way.
+fn steady_line(sitting: Session, leans: Bool) -> Text {
+  if sitting.stage == :before_round { return "" }
+
+  seen = sitting.play.your_view()
+  if seen.lowest_bid() is some(lowest) and lowest < 17 {
+    return "{lowest}{if leans and seen.lean is none { " lean" } else { "" }}"
+  }
+
+  match sitting.play.past.size % 3 {
     0 => "challenge"
-    1 => "x {game.real_total(play)}"
+    1 => "x {game.real_total(sitting.play)}"
     else => "x 15"
   }
 }
 
 test "the seal, the habits and the towels agree with what's revealed" (seed: Int, leans: Bool) {
-  var sitting = Session(seed), lines: Lines = []
-  while not sitting.has_ended() {
-    seen = sitting.play.your_view()
-    lines += sitting.answer(match (sitting.stage, seen.lowest_bid()) {
-      (:your_turn, some(lowest)) if lowest < 17 =>
-        "{lowest}{if leans and seen.lean is none { " lean" } else { "" }}"
-      (:your_turn, _) => closing_line(sitting.play)
-      else => ""
-    })
-  }
-
+  exchanges = whole_game(seed, sitting => [steady_line(sitting, leans)])
+  records = exchanges[exchanges.size - 1].after.play.past
+  lines = all_answers(exchanges)
   transcript = lines.join("\n")
   rounds = transcript.split_text("--- Round").list()[1..].map(text => "{text}")
-  expect rounds.size == sitting.play.past.size
-  for number, text in rounds { audit_reveal(text, sitting.play.past[number]) }
+  expect rounds.size == records.size
+  for number, text in rounds { audit_reveal(text, records[number]) }
 
   outcomes = rounds.map(text => audit_round(text))
   counts = ["you", "Genzo", "Kumo", "Botan", "Tetsu"].map(name => {
@@ -716,8 +719,10 @@ test "at every prompt, each round is recalled as it was told, and asking costs n
   leans: Bool,
 ) {
   set_time_limit(120s)
-  var sitting = Session(seed), incurious = Session(seed), rounds = List<Told>()
-  while not sitting.has_ended() {
+
+  // The game is played without asking, and then again with every round recalled at every prompt.
+  var sitting = Session(seed), rounds = List<Told>()
+  for exchange in whole_game(seed, incurious => [steady_line(incurious, leans)]) {
     prompt = sitting.prompt()
     for index, told in rounds {
       answer = sitting.answer("recall {index + 1}")
@@ -729,20 +734,13 @@ test "at every prompt, each round is recalled as it was told, and asking costs n
 
     expect sitting.answer("recall {rounds.size + 1}") == ["There's been no such round."] + prompt
 
-    if sitting.stage == :before_round { rounds.push(Told {}) }
-    edit current = rounds[rounds.size - 1]
-    typed = match (sitting.stage, sitting.play.your_view().lowest_bid()) {
-      (:your_turn, some(lowest)) if lowest < 17 and leans and current.your_lean is none => {
-        current.your_lean = lowest
-        "{lowest} lean"
-      }
-      (:your_turn, some(lowest)) if lowest < 17 => "{lowest}"
-      (:your_turn, _) => closing_line(sitting.play)
-      else => ""
-    }
+    expect sitting.answer(exchange.line) == exchange.answer
 
-    lines = sitting.answer(typed)
-    expect lines == incurious.answer(typed)
-    current.text.add("{lines.join("\n")}\n")
+    if exchange.line == "" { rounds.push(Told {}) }
+    edit current = rounds[rounds.size - 1]
+    if exchange.line.ends_with(" lean") { current.your_lean = first_number(exchange.line) }
+    current.text.add("{exchange.answer.join("\n")}\n")
   }
+
+  expect sitting.has_ended()
 }
