@@ -13,17 +13,16 @@ pub type Command =
   | help
   | quit
 
-// Each has its usual advice. The session gives other advice at a prompt where that would mislead.
-pub table Mistake      | advice: Str {
-  unknown              | "Type a number to bid, \"challenge\", or \"help\"."
-  impossible_total     | "Everyone ate from 1 to 5 bowls, so a bid is from 5 to 25."
-  lean_without_bid     | "A lean goes with a bid: type the number and then \"lean\"."
-  call_without_total   | "Name the total, as in \"exactly 16\"."
-  impossible_bowls     | "Give his bowls from 1 to 5, as in \"botan=4\" or \"botan=1-3\"."
-  recall_without_topic | "Name a rival or a round, as in \"recall kumo\" or \"recall 2\"."
-  no_such_round        | "There's been no such round."
-  unknown_rival        | "Your rivals are Genzo, Kumo, Botan and Tetsu."
-}
+// Why a line isn't a command. advice.stet has the words for each.
+pub type Mistake =
+  | unknown
+  | lean_without_bid
+  | call_without_total
+  | impossible_total
+  | impossible_bowls
+  | impossible_round
+  | recall_without_topic
+  | unknown_rival
 
 pub fn parse(line: Str) -> Command {
   lowered = line.lower_ascii()
@@ -87,7 +86,7 @@ fn parse_suspicion(word: Str) -> Suspicion {
 
 fn parse_rival(word: Str) -> Rival { Rival.from_name(word) else fail Mistake.unknown_rival }
 
-fn parse_round(digits: Str) -> Int { digits.to_int() else fail Mistake.no_such_round }
+fn parse_round(digits: Str) -> Int { digits.to_int() else fail Mistake.impossible_round }
 
 fn is_number(word: Str) -> Bool { word.bytes.all(byte => byte.is_digit()) }
 

@@ -1,57 +1,13 @@
 // The conversation with the player: a line comes in, and lines go out.
+import ./advice
 import ./commands { Command }
 import ./game { Game, Record }
+import ./help
 import ./narration { Lines }
 import ./recollection
 import ./round
 import ./thinking
 import ./view
-
-const rules = """
-  Everyone ate from 1 to 5 bowls, and you know only your own. In turn, bid that
-  AT LEAST so many were eaten in all, higher each time, or challenge the last
-  bid. Whoever is wrong goes into the sea, and uses up a towel. When someone's
-  towels run out, or after round 15, the driest wrestler wins. A tie is shared.
-
-  Once someone has bid, you may instead call the EXACT total, whatever the bid.
-  A right call wins a fresh towel, and the last bidder goes into the sea if his
-  bid was too high. After a wrong call, only the caller goes in. Whoever got wet
-  opens the next round, or the caller if nobody did. Your rivals may call too.
-
-  After each bid the ring circles one place, and the floe rocks on its keel. You
-  all weighed the same before lunch, so the sleeping seal slides toward the
-  heavier pair: one foot for each bowl of difference.
-
-  Once a round, anyone may secretly lean outward as he bids. For the rest of
-  that round he weighs one bowl more, though it doesn't count as eaten. Your
-  rivals read the seal well, and remember who leans. Each has a habit, too.
-
-    12             bid that at least 12 bowls were eaten
-    12 lean        bid, and secretly start to lean
-    challenge (c)  doubt the last bid ("challenge it" does too)
-    exactly 16     call the exact total ("x 16" does too)
-    think (t)      work out the total from the seal, if no rival is leaning
-    think kumo 14  the same, if Kumo leaned from his first bid, and so did
-                   whoever bid 14
-    think any      the same, if each rival that you haven't suspected may have
-                   leaned from any one of his bids, or not at all
-    think botan=4  the same, if Botan ate 4 bowls. A range works too, and all
-                   these words mix in any order: "think any kumo botan=1-3"
-    recall kumo    list how a rival bid in earlier rounds, to spot his habit
-    recall 2       look up round 2: the bowls, the bids and the seal. Your
-                   rivals' bowls and leans stay secret until it ends
-    help, quit
-  """
-
-const welcome = """
-  WHO ATE THE STEW
-
-  Your sumo stable has drifted off on an ice floe, with one pot of stew and a
-  sleeping seal. The pot is now nearly empty. Everyone looks very innocent.
-
-  """
-
-const not_begun = "The round hasn't begun yet."
 
 // The game pauses before each round, so that what came before can be read.
 type Stage = before_round | your_turn | ended
@@ -62,7 +18,7 @@ pub fn Session.new(seed: Int) -> Session { Session { play: Game(seed) } }
 
 pub fn Session.has_ended(self) -> Bool { @stage == :ended }
 
-pub fn Session.greeting(self) -> Lines { ["{welcome}", "{rules}"] + @prompt() }
+pub fn Session.greeting(self) -> Lines { ["{help.welcome}", "{help.rules}"] + @prompt() }
 
 pub fn Session.answer(edit self, line: Str) -> Lines {
   require not @has_ended()
@@ -118,36 +74,16 @@ pub fn Session.answer(edit self, line: Str) -> Lines {
     match problem {
       commands.Mistake(_) if @stage == :before_round and line.is_blank() => @start_round()
       commands.Mistake(mistake) => [@mistake_advice(mistake)]
-      round.Refusal(refusal) => [refusal_advice(refusal)]
-      thinking.Groundless(:has_not_bid(rival)) => [
-        "{rival.title} hasn't bid, so he can't be leaning.",
-      ]
-      thinking.Groundless(:no_such_bid(amount)) => ["No rival has bid {amount} this round."]
+      round.Refusal(refusal) => [advice.for_refusal(refusal)]
+      thinking.Groundless(fault) => [advice.for_suspicion(fault)]
     }
   }
 
   lines + @prompt()
 }
 
-// Gives a mistake's usual advice, unless that would urge a move that can't be made at this prompt.
 fn Session.mistake_advice(self, mistake: commands.Mistake) -> Text {
-  if @stage == :before_round {
-    return match mistake {
-      :unknown => `Press Enter to begin the round, or type "help".`
-      :lean_without_bid | :call_without_total => not_begun
-      else => mistake.advice
-    }
-  }
-
-  seen = @play.your_view()
-  match mistake {
-    :unknown if seen.bids.is_empty() => `Type a number to bid, or "help".`
-    :unknown if seen.lowest_bid() is none => `Type "challenge" or "help".`
-    :call_without_total if seen.bids.is_empty() => refusal_advice(:no_bid_yet)
-    :lean_without_bid if seen.lowest_bid() is none => refusal_advice(:too_low(view.max_total))
-    :lean_without_bid if seen.lean is not none => refusal_advice(:already_leaning)
-    else => mistake.advice
-  }
+  advice.for_mistake(mistake, if @stage == :before_round { none } else { @play.your_view() })
 }
 
 // That advice doesn't depend on what's hidden from the player.
@@ -155,17 +91,6 @@ pub proof fn advice_keeps_secrets(one: Session, other: Session, mistake: command
   require one.stage == other.stage and one.play.looks_like(other.play)
 
   claim one.mistake_advice(mistake) == other.mistake_advice(mistake)
-}
-
-fn refusal_advice(refusal: round.Refusal) -> Text {
-  match refusal {
-    :too_low(last) if last == view.max_total =>
-      "The bid is already {last}, and none is higher. Challenge it, or call the total."
-    :too_low(last) => "The bid is already {last}. Go higher, or challenge it."
-    :already_leaning => "You're already leaning, and will be until the round ends. Just bid."
-    :no_bid_yet => "Nobody has bid yet. It's your honor to open."
-    :not_the_last_bid(last) => "You can only challenge the last bid, which is {last}."
-  }
 }
 
 fn Session.obey(edit self, command: Command) -> Lines {
@@ -211,11 +136,13 @@ fn Session.obey(edit self, command: Command) -> Lines {
   claim if command is :recall_round(number) { succeeds and result == @recall_round(number) }
 
   match command {
-    :help => ["", "{rules}"]
+    :help => ["", "{help.rules}"]
     :recall(rival) => recollection.recall(@play.past, rival)
     :recall_round(number) => @recall_round(number)
     :quit => @leave()
-    :bid(_, _) | :challenge(_) | :call(_) | :think(_) if @stage == :before_round => [not_begun]
+    :bid(_, _) | :challenge(_) | :call(_) | :think(_) if @stage == :before_round => [
+      advice.not_begun,
+    ]
     :bid(amount, starts_lean) => {
       // allow(slow-guard): it looks at five towel counts.
       spoken = @play.bid(amount, starts_lean)
@@ -249,7 +176,7 @@ fn Session.recall_round(self, number: Int) -> Lines {
     return recollection.round_so_far(number, @play.order, @play.your_view(), @play.gestures())
   }
 
-  ["{commands.Mistake.no_such_round.advice}"]
+  [advice.no_such_round]
 }
 
 pub fn Session.leave(edit self) -> Lines {

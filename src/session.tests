@@ -116,16 +116,16 @@ test "a refusal says the same in any game" (seed: Int) {
     "The bid is already {last}. Go higher, or challenge it."
   }
 
-  for (line, advice) in [
+  for (line, reply) in [
     ("{last}", too_low),
     ("26", "Everyone ate from 1 to 5 bowls, so a bid is from 5 to 25."),
     ("think {unbid}", "No rival has bid {unbid} this round."),
     ("recall seal", "Your rivals are Genzo, Kumo, Botan and Tetsu."),
   ] {
-    expect sitting.answer(line) == [advice] + prompt
+    expect sitting.answer(line) == [reply] + prompt
   }
 
-  expect sitting.answer("help") == ["", "{rules}"] + prompt
+  expect sitting.answer("help") == ["", "{help.rules}"] + prompt
 }
 
 test "a challenge of any bid but the last is refused, and changes nothing" {
