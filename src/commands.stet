@@ -4,6 +4,7 @@ import ./thinking { Guess, Limit, Suspicion }
 import ./view { Bowls, Total }
 
 pub type Command =
+  | enter
   | bid(amount: Total, starts_lean: Bool)
   | challenge(named: Total?)
   | call(Total)
@@ -25,6 +26,10 @@ pub type Mistake =
   | unknown_rival
 
 pub fn parse(line: Str) -> Command {
+  claim (succeeds and result == :enter) == line.is_blank()
+
+  if line.is_blank() { return :enter }
+
   lowered = line.lower_ascii()
   words = lowered.words().list()
   match words {
@@ -96,6 +101,8 @@ fn parse_total(word: Str) -> Total {
   Total.of(number) else fail Mistake.impossible_total
 }
 
+expect parse(each("", "   ", "\t", "\u{a0}")) == :enter
+
 test "a bid can be written in several ways" {
   expect parse(each("12", " 12 ", "bid 12", "B 12")) == :bid(12, false)
   expect parse(each("12 lean", "LEAN 12", "bid 12 l")) == :bid(12, true)
@@ -154,5 +161,5 @@ test "a limit names a rival and his bowls" {
 test "each mistake gets its own advice" {
   expect parse(each("4", "26", "99999999999999999999")) fails :impossible_total
   expect parse("lean") fails :lean_without_bid
-  expect parse(each("", "bid", "stew", "12 13", "12.5", "-7", "ちゃんこ")) fails :unknown
+  expect parse(each("bid", "stew", "12 13", "12.5", "-7", "ちゃんこ")) fails :unknown
 }

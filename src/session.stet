@@ -23,14 +23,13 @@ pub fn Session.greeting(self) -> Lines { ["{help.welcome}", "{help.rules}"] + @p
 pub fn Session.answer(edit self, line: Str) -> Lines {
   require not @has_ended()
 
-  // A line that's misunderstood or refused costs nothing. Enter before a round is neither.
-  spec starts_round = old @stage == :before_round and line.is_blank()
-  claim if not starts_round and (commands.parse failed _ or Session.obey failed _) {
-    identical(self, old self)
-  }
+  // A line that's misunderstood or refused costs nothing.
+  claim if commands.parse failed _ or Session.obey failed _ { identical(self, old self) }
 
-  // Nor does a command that isn't a move.
-  claim if commands.parse(line) returns command
+  // Nor does a command that isn't a move, apart from Enter before a round.
+  spec starts_round = old @stage == :before_round and line.is_blank()
+  claim if not starts_round
+      and commands.parse(line) returns command
       and command is not (:bid(_, _) | :challenge(_) | :call(_)) {
     identical(@play, old @play)
   }
@@ -41,8 +40,14 @@ pub fn Session.answer(edit self, line: Str) -> Lines {
   }
 
   // A line that's misunderstood gets just its advice, and the same prompt.
-  claim if not starts_round and commands.parse(line) fails commands.Mistake(mistake) {
+  claim if commands.parse(line) fails commands.Mistake(mistake) {
     result == [(old self).mistake_advice(mistake)] + (old self).prompt()
+  }
+
+  // Enter during a round is treated as such a line is.
+  claim if line.is_blank() and not starts_round {
+    identical(self, old self)
+      and result == [(old self).mistake_advice(:unknown)] + (old self).prompt()
   }
 
   // A command is obeyed once, and nothing else moves for the player.
@@ -72,7 +77,6 @@ pub fn Session.answer(edit self, line: Str) -> Lines {
 
   var lines = @obey(commands.parse(line)) catch problem {
     match problem {
-      commands.Mistake(_) if @stage == :before_round and line.is_blank() => @start_round()
       commands.Mistake(mistake) => [@mistake_advice(mistake)]
       round.Refusal(refusal) => [advice.for_refusal(refusal)]
       thinking.Groundless(fault) => [advice.for_suspicion(fault)]
@@ -97,8 +101,14 @@ fn Session.obey(edit self, command: Command) -> Lines {
   // A move that's refused costs nothing.
   claim if fails { identical(self, old self) }
 
-  // Only a move made during a round changes the game, and only `quit` ends it early.
-  claim if command is not (:bid(_, _) | :challenge(_) | :call(_)) or old @stage == :before_round {
+  // Only Enter before a round or a move during one changes the game. Only `quit` ends it early.
+  spec may_play = if old @stage == :before_round {
+    command == :enter
+  } else {
+    command is :bid(_, _) | :challenge(_) | :call(_)
+  }
+
+  claim if not may_play {
     identical(@play, old @play) and @stage == if command == :quit { :ended } else { old @stage }
   }
 
@@ -124,6 +134,11 @@ fn Session.obey(edit self, command: Command) -> Lines {
       and @play.past[(old @play).past.size].secrets.last_amount() == amount
   }
 
+  // Enter means nothing during a round.
+  claim if command == :enter and old @stage == :your_turn {
+    succeeds and result == [(old self).mistake_advice(:unknown)]
+  }
+
   // What `think` and `recall` say comes from the player's own view and from finished rounds.
   claim if succeeds and command is :think(guess) and old @stage == :your_turn {
     result == thinking.think((old @play).order, (old @play).your_view(), guess)
@@ -136,6 +151,8 @@ fn Session.obey(edit self, command: Command) -> Lines {
   claim if command is :recall_round(number) { succeeds and result == @recall_round(number) }
 
   match command {
+    :enter if @stage == :before_round => @start_round()
+    :enter => [@mistake_advice(:unknown)]
     :help => ["", "{help.rules}"]
     :recall(rival) => recollection.recall(@play.past, rival)
     :recall_round(number) => @recall_round(number)
