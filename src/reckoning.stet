@@ -7,20 +7,26 @@ pub type Lunch = [Bowls; ring_size]
 pub type Leans = [Lean; ring_size]
 
 // For each seat, the chance that he starts to lean with a bid. It's never 0 or 1, because no
-// story about the leans may be ruled out unless the seal rules it out.
+// guess at the leans may be ruled out unless the seal rules it out.
 pub type LeanRates = [F64; ring_size]
 
 // A total that would make someone else's bid false counts for this much of one that wouldn't.
 const bluff_weight = 0.6
 
-// Returns every lunch that would have moved the seal as it moved, had these been the leans.
+// Returns every lunch that would have moved the seal as it moved, had these been the leans. A
+// rival runs this for every possible set of leans, so for speed it doesn't filter `every_lunch`.
+// The loops make just the lunches with the viewer's own bowls, and store only those that fit.
 pub fn lunches_that_fit(seen: View, leans: Leans) -> List<Lunch> {
+  var least: Lunch = [min_bowls; ring_size], most: Lunch = [max_bowls; ring_size]
+  least[seen.seat] = seen.bowls
+  most[seen.seat] = seen.bowls
+
   var fitting = List<Lunch>()
-  for a in possible_bowls(seen, 0) {
-    for b in possible_bowls(seen, 1) {
-      for c in possible_bowls(seen, 2) {
-        for d in possible_bowls(seen, 3) {
-          for e in possible_bowls(seen, 4) {
+  for a in least[0]..=most[0] {
+    for b in least[1]..=most[1] {
+      for c in least[2]..=most[2] {
+        for d in least[3]..=most[3] {
+          for e in least[4]..=most[4] {
             if moves_the_seal_as_seen(seen, [a, b, c, d, e], leans) {
               fitting.push([a, b, c, d, e])
             }
@@ -31,12 +37,6 @@ pub fn lunches_that_fit(seen: View, leans: Leans) -> List<Lunch> {
   }
 
   fitting
-}
-
-const every_helping: List<Bowls> = List.filled_by(max_bowls - min_bowls + 1, at => min_bowls + at)
-
-fn possible_bowls(seen: View, seat: Seat) -> [Bowls] {
-  if seat == seen.seat { every_helping[seen.bowls - min_bowls..][..1] } else { every_helping }
 }
 
 fn moves_the_seal_as_seen(seen: View, lunch: Lunch, leans: Leans) -> Bool {
@@ -53,38 +53,44 @@ inline fn slide_with(turn: Size, lunch: Lunch, leans: Leans) -> Int {
   floe.slide_after(turn, round.loads_at(turn, lunch, leans))
 }
 
-// One guess at who began to lean when, and its chance before the seal is consulted.
-data Story { leans: Leans, chance: F64 }
+// Returns every guess at who began to lean when, before the seal is consulted.
+fn possible_leans(seen: View) -> List<Leans> {
+  var own: Leans = [none; ring_size]
+  own[seen.seat] = seen.lean
 
-fn stories(seen: View, rates: LeanRates) -> List<Story> {
-  var first = Story { leans: [none; ring_size], chance: 1.0 }
-  first.leans[seen.seat] = seen.lean
-
-  var told: List<Story> = [first]
+  var possible: List<Leans> = [own]
   for turn in 0..seen.bids.size {
     seat = floe.speaker(turn)
     if seat == seen.seat { continue }
 
-    var branches = List<Story>()
-    for edit story in told {
-      if story.leans[seat] is not none { continue }
-      var branch = Story { leans: story.leans, chance: story.chance * rates[seat] }
-      branch.leans[seat] = turn
-      branches.push(branch)
-      story.chance *= 1.0 - rates[seat]
-    }
-
-    told.append(branches)
+    var starting_now = possible.filter(leans => leans[seat] is none)
+    for edit leans in starting_now { leans[seat] = turn }
+    possible.append(starting_now)
   }
 
-  told
+  possible
+}
+
+// Returns the chance of one such guess, before the seal is consulted.
+fn chance_of_leans(seen: View, leans: Leans, rates: LeanRates) -> F64 {
+  var chance = 1.0
+  for turn in 0..seen.bids.size {
+    seat = floe.speaker(turn)
+    if seat == seen.seat { continue }
+
+    if leans[seat] == turn {
+      chance *= rates[seat]
+    } else if not view.is_leaning(leans[seat], turn) {
+      chance *= 1.0 - rates[seat]
+    }
+  }
+
+  chance
 }
 
 // Returns every set of leans that could have moved the seal as it moved.
 pub fn leans_that_fit(seen: View) -> List<Leans> {
-  stories(seen, [0.5; ring_size])
-    .map(story => story.leans)
-    .filter(leans => not lunches_that_fit(seen, leans).is_empty())
+  possible_leans(seen).filter(leans => not lunches_that_fit(seen, leans).is_empty())
 }
 
 // True if the viewer would have seen just this, had these been the lunch and the leans.
@@ -120,8 +126,13 @@ pub proof fn truth_may_fit(seen: View, lunch: Lunch, leans: Leans, supposed: Lea
   prove every_lunch()[number] == lunch
 }
 
-// Counts in base five, with a digit for each seat.
-fn every_lunch() -> List<Lunch> { List.filled_by(3125, number => numbered_lunch(number)) }
+const lunch_count = 5 * 5 * 5 * 5 * 5  // Each of five seats has one of five helpings.
+
+// Counts in base five, with a digit for each seat. Unlike the loops of `lunches_that_fit`, this
+// gives each lunch a known position, which is how `truth_may_fit` shows that none is missed.
+fn every_lunch() -> List<Lunch> {
+  List.filled_by(lunch_count, number => numbered_lunch(number))
+}
 
 fn numbered_lunch(number: Size) -> Lunch {
   [
@@ -175,8 +186,9 @@ pub type Odds { weights: [F64; max_total + 1] }
 // Weighs every lunch and every set of leans that the seal allows, and gives the bids some credit.
 pub fn Odds.new(seen: View, rates: LeanRates) -> Odds {
   var weights = [0.0; max_total + 1]
-  for story in stories(seen, rates) {
-    for lunch in lunches_that_fit(seen, story.leans) { weights[lunch.sum()] += story.chance }
+  for leans in possible_leans(seen) {
+    chance = chance_of_leans(seen, leans, rates)
+    for lunch in lunches_that_fit(seen, leans) { weights[lunch.sum()] += chance }
   }
 
   for turn, bid in seen.bids {

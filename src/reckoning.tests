@@ -16,25 +16,26 @@ test "the truth is never ruled out" (lunch: Lunch, first: Bool, rest: List<Bool>
   play = played(lunch, [first] + rest)
   seen = play.view(seat)
   leans = play.close(:challenge).leans
-  expect stories(seen, even_rates).count(story => story.leans == leans) == 1
+  expect possible_leans(seen).count(guess => guess == leans) == 1
   expect lunches_that_fit(seen, leans).has(lunch)
   expect Odds(seen, even_rates).weights[lunch.sum()] > 0.0
 }
 
-test "the lunches that may fit are those of every story, once each" (
+test "the lunches that may fit are those of all the possible leans, once each" (
   lunch: Lunch,
   wants: List<Bool>,
   seat: Seat,
 ) {
   seen = played(lunch, wants).view(seat)
-  due = Set.of(stories(seen, even_rates).flat_map(story => lunches_that_fit(seen, story.leans)))
+  due = Set.of(possible_leans(seen).flat_map(leans => lunches_that_fit(seen, leans)))
   found = lunches_that_may_fit(seen, [none; 5])
   expect Set.of(found) == due and found.size == due.size
 }
 
-test "the stories' chances add up to one" (wants: List<Bool>, seat: Seat) {
-  told = stories(played([3; 5], wants).view(seat), [0.1, 0.3, 0.5, 0.7, 0.9])
-  expect (told.sum(story => story.chance) - 1.0).abs() < 1e-9
+test "the chances of the possible leans add up to one" (wants: List<Bool>, seat: Seat) {
+  seen = played([3; 5], wants).view(seat)
+  total = possible_leans(seen).sum(leans => chance_of_leans(seen, leans, [0.1, 0.3, 0.5, 0.7, 0.9]))
+  expect (total - 1.0).abs() < 1e-9
 }
 
 test "the opener's odds are those of four dice" {
