@@ -6,26 +6,26 @@ import ./stable { Gesture, Rival }
 import ./view { Bid, Bowls, Lean, View }
 import ./voices
 
-pub fn recall(past: [Record], rival: Rival) -> Lines {
+pub fn rival_history(past: [Record], rival: Rival) -> Lines {
   var rows: Lines = []
   for index, record in past {
     for turn in 0..record.secrets.bids.size {
       if record.order[floe.speaker(turn)] == :rival(rival) {
-        rows.push(row(index + 1, record, turn))
+        rows.push(rival_row(index + 1, record, turn))
       }
     }
   }
 
   if rows.is_empty() { return ["{rival.title} hasn't bid in a finished round yet."] }
-  heading = columns(["Round", "Ate", "Bid", "Believed", "Leaning", "Manner"])
+  heading = rival_columns(["Round", "Ate", "Bid", "Believed", "Leaning", "Manner"])
   ["", "What you have seen of {rival.title}:", heading] + rows
 }
 
-fn row(round_number: Int, record: Record, turn: Size) -> Text {
+fn rival_row(round_number: Int, record: Record, turn: Size) -> Text {
   secrets = record.secrets
   seat = floe.speaker(turn)
   manner = record.manners[turn]
-  columns([
+  rival_columns([
     "{round_number}",
     "{secrets.bowls[seat]}",
     bid_cell(secrets.bids, turn),
@@ -35,13 +35,14 @@ fn row(round_number: Int, record: Record, turn: Size) -> Text {
   ])
 }
 
-fn columns(cells: [Text; 6]) -> Text {
+fn rival_columns(cells: [Text; 6]) -> Text {
   [round, ate, bid, believed, leaning, manner] = cells
   "  {round.pad_end(7)}{ate.pad_end(5)}{bid.pad_end(13)}{believed.pad_end(10)}{leaning.pad_end(9)}{manner}"
 }
 
 pub fn finished_round(number: Int, record: Record) -> Lines {
   // Each bid has its row, in the order made. It's true if the bowls reach it, without the leans.
+  // The row is spelled out, so that this checks `round_row` too.
   spec bids = record.secrets.bids
   claim result.size == 3 + bids.size
   claim every turn, bid in bids {
@@ -59,15 +60,9 @@ pub fn finished_round(number: Int, record: Record) -> Lines {
   helpings = hungriest_first(secrets.bowls)
     .map(seat => "{narration.name(record.order[seat])} {secrets.bowls[seat]}")
   rows = List.filled_by(secrets.bids.size, turn => {
-    seat = floe.speaker(turn)
-    round_columns([
-      narration.name(record.order[seat]),
-      bid_cell(secrets.bids, turn),
-      if secrets.total() >= secrets.bids[turn].amount { "yes" } else { "no" },
-      leaning_cell(secrets.leans[seat], turn),
-      narration.short_slide(secrets.bids[turn].slide),
-      manner_cell(record.manners[turn].gesture),
-    ])
+    truth = if secrets.total() >= secrets.bids[turn].amount { "yes" } else { "no" }
+    leaning = leaning_cell(secrets.leans[floe.speaker(turn)], turn)
+    round_row(record.order, secrets.bids, turn, record.manners[turn].gesture, truth, leaning)
   })
 
   round_table("Round {number}, hungriest first: {helpings.join(", ")}.", rows)
@@ -76,15 +71,8 @@ pub fn finished_round(number: Int, record: Record) -> Lines {
 // Shows the round that's being played, from the player's view. What's still secret is a "?".
 pub fn round_so_far(number: Int, order: Order, seen: View, gestures: [Gesture?]) -> Lines {
   rows = List.filled_by(seen.bids.size, turn => {
-    seat = floe.speaker(turn)
-    round_columns([
-      narration.name(order[seat]),
-      bid_cell(seen.bids, turn),
-      "?",
-      if seat == seen.seat { leaning_cell(seen.lean, turn) } else { "?" },
-      narration.short_slide(seen.bids[turn].slide),
-      manner_cell(gestures[turn]),
-    ])
+    leaning = if floe.speaker(turn) == seen.seat { leaning_cell(seen.lean, turn) } else { "?" }
+    round_row(order, seen.bids, turn, gestures[turn], truth: "?", leaning: leaning)
   })
 
   round_table(
@@ -115,6 +103,25 @@ fn hungriest_first(bowls: [Bowls; ring_size]) -> List<Seat> {
 
 fn round_table(title: Text, rows: Lines) -> Lines {
   ["", title, round_columns(["Who", "Bid", "True", "Leaning", "Seal", "Manner"])] + rows
+}
+
+// The caller words the two cells that may still be secret.
+fn round_row(
+  order: Order,
+  bids: [Bid],
+  turn: Size,
+  gesture: Gesture?,
+  truth: Str,
+  take leaning: Text,
+) -> Text {
+  round_columns([
+    narration.name(order[floe.speaker(turn)]),
+    bid_cell(bids, turn),
+    truth,
+    leaning,
+    narration.short_slide(bids[turn].slide),
+    manner_cell(gesture),
+  ])
 }
 
 fn round_columns(cells: [Text; 6]) -> Text {

@@ -9,7 +9,10 @@ test "each of a rival's bids is listed with what lay behind it" {
   var manners = List.filled(8, Manner { gesture: none, believed: false })
   manners[2] = Manner { gesture: :hiccup, believed: true }
 
-  expect recall([Record { order: everyone, secrets: play.close(:challenge), manners }], :kumo)[1..]
+  expect rival_history(
+    [Record { order: everyone, secrets: play.close(:challenge), manners }],
+    :kumo,
+  )[1..]
     == [
       "What you have seen of Kumo:",
       "  Round  Ate  Bid          Believed  Leaning  Manner",
@@ -18,7 +21,7 @@ test "each of a rival's bids is listed with what lay behind it" {
     ]
 }
 
-expect recall([], :botan) == ["Botan hasn't bid in a finished round yet."]
+expect rival_history([], :botan) == ["Botan hasn't bid in a finished round yet."]
 
 test "a row is read from the rival's own seat, in each round" (
   rival: Rival,
@@ -44,7 +47,7 @@ test "a row is read from the rival's own seat, in each round" (
     due.push("{index + 1} {lunch[seat]} {15 + 2 * seat}, up 2 yes began -")
   }
 
-  expect recall(past, rival)[3..].map(row => row.words().list().join(" ")) == due
+  expect rival_history(past, rival)[3..].map(row => row.words().list().join(" ")) == due
 }
 
 test "a bid that's met exactly is true, a lean isn't a bowl, and the longest slide fits" {

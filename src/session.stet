@@ -145,7 +145,7 @@ fn Session.obey(edit self, command: Command) -> Lines {
   }
 
   claim if command is :recall(rival) {
-    succeeds and result == recollection.recall((old @play).past, rival)
+    succeeds and result == recollection.rival_history((old @play).past, rival)
   }
 
   claim if command is :recall_round(number) { succeeds and result == @recall_round(number) }
@@ -154,7 +154,7 @@ fn Session.obey(edit self, command: Command) -> Lines {
     :enter if @stage == :before_round => @start_round()
     :enter => [@mistake_advice(:unknown)]
     :help => ["", "{help.rules}"]
-    :recall(rival) => recollection.recall(@play.past, rival)
+    :recall(rival) => recollection.rival_history(@play.past, rival)
     :recall_round(number) => @recall_round(number)
     :quit => @leave()
     :bid(_, _) | :challenge(_) | :call(_) | :think(_) if @stage == :before_round => [
