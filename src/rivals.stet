@@ -12,6 +12,12 @@ pub type Move = raise(Raise) | challenge | call(Total)
 // He calls any total that's at least this likely.
 const chance_worth_calling = 0.75
 
+// He believes any bid that's at least this likely.
+const chance_worth_believing = 0.5
+
+// He feels like leaning this often. Whether he does is up to his habit.
+const chance_of_a_whim = 0.5
+
 // A false bid only loses if it's challenged, which is about this likely.
 const chance_of_being_caught = 0.85
 
@@ -70,25 +76,28 @@ pub fn choose(rival: Rival, seen: View, rates: LeanRates, edit whims: Rng) -> Mo
   if not seen.bids.is_empty() and total_to_call(odds) is some(total) { return :call(total) }
 
   lowest = seen.lowest_bid() else return :challenge
-  if seen.bids.last() is some(last) and is_challenge_safer(odds, last.amount, lowest) {
-    return :challenge
-  }
+  lowest_risk = chance_of_being_caught * chance_of_being_false(odds, lowest)
+  if is_challenge_safer(seen, odds, lowest_risk) { return :challenge }
 
   nerves = if seen.bids.is_empty() { opening_nerves[..] } else { raising_nerves[..] }
   amount = highest_bid(odds, lowest, nerves[whims.below(nerves.size)])
 
   // Nobody can raise the top bid, so a false one is sure to be caught.
-  if amount == view.max_total and seen.bids.last() is some(last) {
-    if odds.chance_of_at_least(last.amount) < 1.0 - odds.chance_of_at_least(amount) {
-      return :challenge
-    }
+  if amount == view.max_total
+      and is_challenge_safer(seen, odds, chance_of_being_false(odds, amount)) {
+    return :challenge
   }
 
-  believes = odds.chance_of_at_least(amount) >= 0.5
-  :raise(raise_by_habit(rival, seen, amount, believes, has_whim: whims.chance(0.5)))
+  believes = odds.chance_of_at_least(amount) >= chance_worth_believing
+  :raise(raise_by_habit(rival, seen, amount, believes, has_whim: whims.chance(chance_of_a_whim)))
 }
 
 fn total_to_call(odds: Odds) -> Total? {
+  claim match result {
+    some(total) => odds.chance_of_exactly(total) >= 0.75
+    none => every total in 5..26 { not (odds.chance_of_exactly(total) >= 0.75) }
+  }
+
   for total in view.min_total..=view.max_total {
     if odds.chance_of_exactly(total) >= chance_worth_calling { return total }
   }
@@ -96,9 +105,12 @@ fn total_to_call(odds: Odds) -> Total? {
   none
 }
 
-fn is_challenge_safer(odds: Odds, last: Total, lowest: Total) -> Bool {
-  odds.chance_of_at_least(last) < chance_of_being_caught * (1.0 - odds.chance_of_at_least(lowest))
+// True if there's a bid to challenge, and that's safer than a raise with this chance of losing.
+fn is_challenge_safer(seen: View, odds: Odds, raise_risk: F64) -> Bool {
+  seen.bids.last() is some(last) and odds.chance_of_at_least(last.amount) < raise_risk
 }
+
+fn chance_of_being_false(odds: Odds, bid: Total) -> F64 { 1.0 - odds.chance_of_at_least(bid) }
 
 fn highest_bid(odds: Odds, lowest: Total, nerve: F64) -> Total {
   claim result >= lowest
