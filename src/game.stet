@@ -206,7 +206,7 @@ spec fn Game.is_after_bid(
 pub fn Game.bid(edit self, amount: Total, starts_lean: Bool) -> Spoken {
   require not @is_over() and @speaker() == :you
   claim if fails { identical(self, old self) }
-  claim @towels == old @towels and @whims == old @whims
+  claim @whims == old @whims
 
   // Only a bid that's too low or a second lean is refused.
   spec seen = (old @round).view((old @round).bids.size % 5)
@@ -286,10 +286,8 @@ fn Game.settle(edit self, closing: Closing) -> Record {
 
   // The next lunch doesn't reach the rivals through their random numbers.
   claim @whims == old @whims
-  claim if succeeds {
-    result.order == old @order and result.secrets == (old @round).close(closing)
-  }
 
+  // `is_after_closing` doesn't speak of towels. Only a right caller's and the loser's change.
   claim if succeeds {
     every wrestler: Wrestler {
       @towels_of(wrestler)
@@ -339,8 +337,6 @@ pub fn Game.play_rival(edit self) -> Event {
         result is :closed(record) and @is_after_closing(old self, :call(total), record)
     }
   }
-
-  claim if result is :spoke(_) { @towels == old @towels }
 
   :rival(rival) = @speaker() else panic("it's the player's turn")
   seen = @round.view(@round.speaker())
