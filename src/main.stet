@@ -19,7 +19,8 @@ fn play(seed: Int) {
   print_all(sitting.greeting())
   while not sitting.has_ended() {
     print_all(match input.read_line() {
-      some(line) => sitting.answer(line.utf8_lossy())
+      // Leading spaces mean nothing, and it's quickest to skip them while they're still bytes.
+      some(line) => sitting.answer(line.trim_start().utf8_lossy())
       none => sitting.leave()
     })
   }
