@@ -132,6 +132,35 @@ test "a seed has to be a number" with scenarios {
   with_game(() => { expect run_command("--seed soup").exit_code == 2 })
 }
 
+test "the first round in README.md runs as shown" with scenarios {
+  with_game(() => {
+    output = output_of(3, ["", "think tetsu genzo", "exactly 16"])
+    opening = """
+      You secretly ate 5 bowls.
+
+      Botan: "I say 10, as a compliment to the cook."
+          The ring circles. The seal slides 4 feet west, toward you and Botan.
+            you + Botan [......@<<<|..........] Tetsu + Kumo   (keel: Genzo)
+      """
+    thought = """
+      Suppose that Tetsu has leaned since bidding 13 and Genzo has leaned since
+      bidding 15.
+        Bowls: Botan 3, Tetsu 2, Kumo 2, Genzo 4, you 5
+        Total:  16
+        Ways:    1
+      """
+    verdict = """
+      With 16 bowls eaten, the bid of 15 stands.
+      The call of exactly 16 was right.
+      Four wrestlers applaud, and you take a fresh towel.
+      Nobody gets wet.
+      """
+    expect output.contains(opening)
+    expect output.contains("{first_turn}\n{thought}")
+    expect output.contains("{verdict}\n\n{second_pause}")
+  })
+}
+
 // --- Challenges ---
 
 test "a challenge that names the last bid is the same as a plain one" with scenarios {
